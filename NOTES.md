@@ -1,0 +1,21 @@
+# Notes
+
+## Open questions about the spec
+- **Does the bus leave at a known second?** The spec says "one bus", so it does. The best junctions
+  for a bus that leaves a little later may differ. To cover a range of starts, begin the route with
+  a stop whose delays are that range. That wait then counts in the journey time, but not in a saving.
+- **Who pays for an extension?** The cross street does, in the same cycle, so the bus's next green
+  starts on time. A red is never cut short, and there are no queues: a bus goes as soon as it's green.
+- **What does "best" mean?** The shortest mean journey, to the end of the route. A light beyond the
+  end isn't known, so a route should include every light that could take a gain back.
+- **Are delays related?** Each stop's delay is taken to be independent of the others, and of how
+  late the bus is.
+
+## Rules that must always hold
+1. An extension never cuts the cross street below its minimum green, or lasts longer than the team
+   allows.
+2. The bus never crosses on red, and never waits at a green.
+3. Arrival chances total exactly one at every junction, and each second's chance is exact.
+4. Seconds gained at one light and lost waiting at the next are never claimed as savings.
+5. Equipping a junction never makes the bus later.
+6. No other choice of as many candidates saves more than the one that's recommended.
