@@ -1,0 +1,87 @@
+// One junction's signal, and what happens to a bus that reaches it.
+//
+// Time is in whole seconds, on a clock that all the signals share. A cycle begins with the bus's
+// green. The cross street's green comes later in the cycle, and any seconds that are left over,
+// such as amber and all-red, never change.
+
+pub type Seconds = Int where it >= 0
+pub type PositiveSeconds = Int where it >= 1
+pub type Name = Text where not it.is_blank(), "can't be blank"
+
+pub data Signal {
+  name: Name,
+  cycle: PositiveSeconds,
+  offset: Seconds,  // a second at which the bus's green begins
+  green: PositiveSeconds,
+  cross_green: Seconds,
+  cross_min_green: Seconds,
+  max_extension: Seconds,
+}
+  where green + cross_green <= cycle, "has a green and a cross_green that don't fit in its cycle",
+    cross_min_green <= cross_green, "has a cross_green that's below its cross_min_green"
+
+// How a bus gets through a junction. One of the two is always 0.
+pub data Crossing {
+  wait: Seconds = 0,       // how long the bus stands at the red light
+  extension: Seconds = 0,  // how long the green is held for it
+}
+
+// Whether the bus's light is green in this second, if the green is held for `extension` seconds.
+pub spec fn Signal.is_green(self, second: Int, extension: Int) -> Bool {
+  (second - @offset).floor_mod(@cycle) < @green + extension
+}
+
+// Whether the team's limit and the cross street's minimum both allow this extension.
+pub spec fn Signal.allows(self, extension: Int) -> Bool {
+  0 <= extension <= @max_extension and @cross_green - extension >= @cross_min_green
+}
+
+// The longest that the green can be held, once the junction is equipped.
+pub fn Signal.longest_extension(self) -> Seconds {
+  claim @allows(result) and not @allows(result + 1)
+
+  min(@max_extension, @cross_green - @cross_min_green)
+}
+
+// The green is held only if that gets the bus through, and only until the bus has crossed.
+pub fn Signal.crossing(self, arrival: Seconds, is_equipped: Bool) -> Crossing {
+  // The cross street keeps its minimum green, and only an equipped junction takes any of it.
+  claim @allows(result.extension)
+  claim is_equipped or result.extension == 0
+
+  // The bus crosses on green, and it's never kept waiting at one.
+  claim @is_green(arrival + result.wait, result.extension)
+  claim every second in arrival..arrival + result.wait { not @is_green(second, 0) }
+
+  // An equipped junction stops the bus only if no allowed extension would let it through.
+  claim if is_equipped and result.wait > 0 {
+    every extension: Int { not (@allows(extension) and @is_green(arrival, extension)) }
+  }
+
+  // No second is taken from the cross street in vain.
+  claim if result.extension > 0 {
+    result.wait == 0 and not @is_green(arrival, result.extension - 1)
+  }
+
+  phase = (arrival - @offset).floor_mod(@cycle)
+  if phase < @green { return Crossing {} }
+
+  extension = phase - @green + 1
+  if is_equipped and extension <= @longest_extension() { return Crossing { extension } }
+
+  Crossing { wait: @cycle - phase }
+}
+
+// A bus that arrives no later, at a junction that's at least as well equipped, leaves no later.
+pub proof fn never_overtaken(
+  signal: Signal,
+  early: Seconds,
+  early_is_equipped: Bool,
+  late: Seconds,
+  late_is_equipped: Bool,
+) {
+  require early <= late, early_is_equipped or not late_is_equipped
+
+  claim early + signal.crossing(early, early_is_equipped).wait
+    <= late + signal.crossing(late, late_is_equipped).wait
+}
