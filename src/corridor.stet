@@ -1,0 +1,95 @@
+// The corridor that the signal team describes, and how it's read from JSON.
+import json { Json }
+import scan
+import ./signal { Name, Seconds, Signal }
+
+// Odds are relative to the others at the same stop, so they may be percentages or counts of buses.
+pub type Odds = Int where it >= 0
+
+pub data Delay { seconds: Seconds, odds: Odds }
+pub data Travel { seconds: Seconds }
+
+pub data Stop { name: Name, delays: List<Delay> }
+  where delays.any(delay => delay.odds > 0), "needs a delay whose odds are above 0"
+
+pub type Step = travel(Travel) | stop(Stop) | signal(Signal)
+
+pub data Corridor {
+  departure: Seconds,  // when the bus begins the route, on the signals' clock
+  route: List<Step>,
+  candidates: List<Name> = [],  // the signals that could be equipped
+}
+
+pub Step is Json { tag = :member("type") }
+pub Corridor is Json
+
+pub type Problem =
+  | not_utf8
+  | malformed(json.Error, line: Int?)
+  | repeated_signal(Text)
+  | unknown_signal(Text)
+  | repeated_choice(Text)
+  | too_long
+
+pub fn Problem.message(self) -> Text {
+  match self {
+    :not_utf8 => "the corridor isn't UTF-8 text"
+    :malformed(error, some(line)) => "line {line}: {error}"
+    :malformed(error, none) => "{error}"
+    :repeated_signal(name) => "two signals are named \"{name}\""
+    :unknown_signal(name) => "the route has no signal named \"{name}\""
+    :repeated_choice(name) => "\"{name}\" is listed twice"
+    :too_long => "the journey could end after second {Int.max_value()}"
+  }
+}
+
+pub fn read(source: [u8]) -> Corridor {
+  text = source.utf8() else fail Problem.not_utf8
+  corridor = json.decode_strict<Corridor>(text) catch error {
+    fail Problem.malformed(error, error.offset.map(at => scan.position(text, at).line))
+  }
+
+  if first_repeat(corridor.signal_names()) is some(name) { fail Problem.repeated_signal(name) }
+  corridor.check_choice(corridor.candidates)
+  corridor.check_length()
+  corridor
+}
+
+// Fails unless each name is a different signal on the route.
+pub fn Corridor.check_choice(self, names: [Name]) {
+  signals = Set.of(@signal_names())
+  for name in names {
+    if not signals.has(name) { fail Problem.unknown_signal(name) }
+  }
+
+  if first_repeat(names) is some(name) { fail Problem.repeated_choice(name) }
+}
+
+pub fn Corridor.signal_names(self) -> List<Name> {
+  @route.filter_map(step => if step is :signal(signal) { signal.name } else { none })
+}
+
+// After this, adding up the seconds of a journey can't overflow.
+fn Corridor.check_length(self) {
+  var latest: Int = @departure
+  for step in @route {
+    latest = latest.checked_add(step.longest_delay()) else fail Problem.too_long
+  }
+}
+
+fn Step.longest_delay(self) -> Seconds {
+  match self {
+    :travel(travel) => travel.seconds
+    :stop(stop) => stop.delays.map(delay => delay.seconds).max() else panic("a stop has a delay")
+    :signal(signal) => signal.cycle - signal.green
+  }
+}
+
+fn first_repeat(names: [Name]) -> Name? {
+  var seen = Set<Name>()
+  for name in names {
+    if not seen.add(name) { return name }
+  }
+
+  none
+}

@@ -1,0 +1,86 @@
+const example = """
+  \{
+    "departure": 5,
+    "candidates": ["Calle 45"],
+    "route": [
+      \{"type": "stop", "name": "Marly", "delays": [\{"seconds": 12, "odds": 3}]},
+      \{"type": "travel", "seconds": 40},
+      \{"type": "signal", "name": "Calle 45", "cycle": 60, "offset": 10, "green": 30,
+        "cross_green": 24, "cross_min_green": 15, "max_extension": 8},
+      \{"type": "signal", "name": "Calle 53", "cycle": 90, "offset": 0, "green": 50,
+        "cross_green": 40, "cross_min_green": 40, "max_extension": 0}
+    ]
+  }
+  """
+
+// The message for the example, once `from` is replaced by `to`.
+fn refusal(from: Str, to: Str) -> Text {
+  _ = read(example.replace(from, to)) catch problem { return problem.message() }
+  "accepted"
+}
+
+test "a corridor is read in order" {
+  corridor = read(example)
+  expect corridor.departure == 5
+  expect corridor.route[0]
+    == :stop(Stop { name: "Marly", delays: [Delay { seconds: 12, odds: 3 }] })
+  expect corridor.route[1] == :travel(Travel { seconds: 40 })
+  expect corridor.signal_names() == ["Calle 45", "Calle 53"]
+  expect corridor.candidates == ["Calle 45"]
+}
+
+test "an impossible signal plan is refused" {
+  expect refusal(`"cycle": 60`, `"cycle": 53`)
+    == `line 7: "route[2]": has a green and a cross_green that don't fit in its cycle`
+  expect refusal(`"cycle": 60`, `"cycle": 54`) == "accepted"
+  expect refusal(`"cross_min_green": 15`, `"cross_min_green": 25`)
+    == `line 7: "route[2]": has a cross_green that's below its cross_min_green`
+  expect refusal(`"green": 30`, `"green": 0`) == `line 7: "route[2].green": must be at least 1`
+  expect refusal(`"green": 30`, `"green": 9223372036854775807`)
+    == `line 7: "route[2]": has a green and a cross_green that don't fit in its cycle`
+}
+
+test "a minimum green that's missing or misspelled isn't taken to be 0" {
+  expect refusal(`"cross_min_green": 15,`, "") == `line 7: "route[2].cross_min_green": is needed`
+  expect refusal(`"cross_min_green": 15`, `"cross_min": 15`)
+    == `line 8: "route[2]": line 8: the name at column 26 isn't allowed here. Did you mean cross_green?`
+}
+
+test "odds are whole numbers, and some delay has to be possible" {
+  expect refusal(`"odds": 3`, `"odds": 0.5`)
+    == `line 5: "route[0].delays[0].odds": must be a whole number`
+  expect refusal(`"odds": 3`, `"odds": -1`)
+    == `line 5: "route[0].delays[0].odds": must be at least 0`
+  expect refusal(`"odds": 3`, `"odds": 0`)
+    == `line 5: "route[0]": needs a delay whose odds are above 0`
+  expect refusal(`{"seconds": 12, "odds": 3}`, "")
+    == `line 5: "route[0]": needs a delay whose odds are above 0`
+}
+
+test "a name picks out one signal" {
+  expect refusal("Calle 53", "Calle 45") == `two signals are named "Calle 45"`
+  expect refusal(`["Calle 45"]`, `["Marly"]`) == `the route has no signal named "Marly"`
+  expect refusal(`["Calle 45"]`, `["Calle 45", "Calle 45"]`) == `"Calle 45" is listed twice`
+  expect refusal("Calle 53", " ") == `line 9: "route[3].name": can't be blank`
+}
+
+test "a journey whose seconds would overflow is refused" {
+  // The longest delays add up to 12 + 40 + 30 + 40 seconds.
+  expect refusal(`"departure": 5`, "\"departure\": {Int.max_value() - 122}") == "accepted"
+  expect refusal(`"departure": 5`, "\"departure\": {Int.max_value() - 121}")
+    == "the journey could end after second 9223372036854775807"
+}
+
+test "damaged input is read or refused, and never panics" (position: u16, new_byte: u8?) {
+  var input = copy example.bytes
+  index = Int(position) % input.size
+  if new_byte is some(byte) { input[index] = byte } else { input.truncate(index) }
+  _ = read(input) catch problem {
+    expect not problem.message().is_blank()
+    return
+  }
+}
+
+test "a file that isn't UTF-8 is refused" {
+  expect read(concat([[u8(128)], example])) fails :not_utf8
+}
