@@ -1,4 +1,5 @@
 // The corridor that the signal team describes, and how it's read from JSON.
+import big { Integer }
 import json { Json }
 import scan
 import ./signal { Name, Seconds, Signal }
@@ -22,6 +23,35 @@ pub data Corridor {
 
 pub Step is Json { tag = :member("type") }
 pub Corridor is Json
+
+// How long the step may take a bus that reaches it at `arrival`, with these signals equipped.
+pub fn Step.delays(self, arrival: Seconds, equipped: [Name]) -> List<Delay> {
+  claim result.sum(delay => delay.odds) == @exact_total_odds()
+
+  match self {
+    :travel(travel) => [Delay { seconds: travel.seconds, odds: 1 }]
+    :stop(stop) => stop.delays
+    :signal(signal) => {
+      [Delay { seconds: signal.crossing(arrival, equipped.has(signal.name)).wait, odds: 1 }]
+    }
+  }
+}
+
+pub spec fn Step.exact_total_odds(self) -> Int {
+  claim result > 0
+
+  if self is :stop(stop) { stop.delays.sum(delay => delay.odds) } else { 1 }
+}
+
+// What the odds of the step's delays add up to, whenever the bus arrives.
+pub fn Step.total_odds(self) -> Integer {
+  claim result.value() == @exact_total_odds()
+
+  :stop(stop) = self else return Integer.from_int(1)
+  var total = Integer.from_int(0)
+  for delay in stop.delays { total = total.add_int(delay.odds) }
+  total
+}
 
 pub type Problem =
   | not_utf8
