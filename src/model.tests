@@ -1,0 +1,123 @@
+// Small corridors to test with, and a slow model of the bus. The model shares no logic with the
+// program: it follows each combination of delays by itself, and watches each light second by second.
+import big { Integer }
+import ./corridor { Corridor, Delay, Step, Stop, Travel }
+import ./fraction { Fraction }
+import ./signal { Name, Signal }
+
+// These are small, so that the bus often arrives just as a light changes.
+pub type Small = Int where 0 <= it <= 5
+
+// A stop, some road and a signal.
+pub data Block {
+  delays: [Small; 2],
+  odds: [Small; 2],
+  travel: Small,
+  offset: Small,
+  green: Small,
+  cross_min_green: Small,
+  cross_spare: Small,
+  clearance: Small,
+  max_extension: Small,
+  is_chosen: Bool,
+}
+
+pub type Blocks = List<Block> where it.size <= 6
+
+// The signals are named S0, S1 and so on, and those of the chosen blocks are the candidates.
+pub fn corridor_of(departure: Small, blocks: [Block]) -> Corridor {
+  var route = List<Step>(), candidates = List<Name>()
+  for index, block in blocks {
+    delays: List<Delay> = [
+      Delay { seconds: block.delays[0], odds: block.odds[0] },
+      Delay { seconds: block.delays[1], odds: block.odds[1] + 1 },
+    ]
+
+    green = block.green + 1
+    cross_green = block.cross_min_green + block.cross_spare
+    route.push(:stop(Stop { name: "P{index}", delays }))
+    route.push(:travel(Travel { seconds: block.travel }))
+    route.push(:signal(Signal {
+      name: "S{index}",
+      cycle: green + cross_green + block.clearance,
+      offset: block.offset,
+      green,
+      cross_green,
+      cross_min_green: block.cross_min_green,
+      max_extension: block.max_extension,
+    }))
+
+    if block.is_chosen { candidates.push("S{index}") }
+  }
+
+  Corridor { departure, route, candidates }
+}
+
+pub data Visit { arrival: Int, wait: Int, cross_green: Int }
+pub data Journey { odds: Int, now: Int, visits: List<Visit> }
+
+pub fn journeys(corridor: Corridor, equipped: [Name]) -> List<Journey> {
+  var all: List<Journey> = [Journey { odds: 1, now: corridor.departure, visits: [] }]
+  for step in corridor.route {
+    match step {
+      :travel(travel) => for edit journey in all { journey.now += travel.seconds }
+      :stop(stop) => {
+        all = all.flat_map(journey => stop.delays.map(delay => {
+          Journey { ..journey, odds: journey.odds * delay.odds, now: journey.now + delay.seconds }
+        }))
+      }
+      :signal(signal) => for edit journey in all {
+        visit = visit_signal(signal, journey.now, equipped.has(signal.name))
+        journey.now += visit.wait
+        journey.visits.push(visit)
+      }
+    }
+  }
+
+  all.filter(journey => journey.odds > 0)
+}
+
+fn visit_signal(signal: Signal, arrival: Int, is_equipped: Bool) -> Visit {
+  var start: Int = signal.offset
+  while start > arrival { start -= signal.cycle }
+  while start + signal.cycle <= arrival { start += signal.cycle }
+
+  // The controller moves one second at a time from the cross street to the bus.
+  var red_from = start + signal.green, cross_green: Int = signal.cross_green, held = 0
+  while is_equipped and red_from <= arrival {
+    if held == signal.max_extension or cross_green == signal.cross_min_green { break }
+    red_from += 1
+    held += 1
+    cross_green -= 1
+  }
+
+  if arrival < red_from { return Visit { arrival, wait: 0, cross_green } }
+  Visit { arrival, wait: start + signal.cycle - arrival, cross_green: signal.cross_green }
+}
+
+pub fn mean(all: [Journey], measure: fn(Journey) -> Int) -> Fraction {
+  Fraction(
+    Integer.from_int(all.sum(journey => journey.odds * measure(journey))),
+    Integer.from_int(all.sum(journey => journey.odds)),
+  )
+}
+
+pub fn chance(all: [Journey], happens: fn(Journey) -> Bool) -> Fraction {
+  mean(all, journey => if happens(journey) { 1 } else { 0 })
+}
+
+// A signal that's green for the first `green` seconds from `offset` in each minute, and can hold its
+// green for 10 more.
+pub fn light(name: Name, offset: Int, green: Int) -> Step {
+  :signal(Signal {
+    name,
+    cycle: 60,
+    offset,
+    green,
+    cross_green: 55 - green,
+    cross_min_green: 5,
+    max_extension: 10,
+  })
+}
+
+pub fn road(seconds: Int) -> Step { :travel(Travel { seconds }) }
