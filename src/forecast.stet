@@ -30,6 +30,11 @@ pub fn run(corridor: Corridor, equipped: [Name]) -> Forecast {
   Forecast { departure: corridor.departure, junctions, end: position }
 }
 
+// In the order of the route.
+pub fn Forecast.equipped_names(self) -> List<Name> {
+  @junctions.filter_map(junction => if junction.is_equipped { junction.signal.name } else { none })
+}
+
 pub fn Forecast.mean_journey(self) -> Fraction { @end.mean(second => second - @departure) }
 
 // The time within which this share of journeys end. 0 gives the fastest, and 100 the slowest.

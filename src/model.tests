@@ -1,5 +1,6 @@
 // Small corridors to test with, and a slow model of the bus. The model shares no logic with the
-// program: it follows each combination of delays by itself, and watches each light second by second.
+// program: it follows each combination of delays by itself, and watches each light second by
+// second.
 import big { Integer }
 import ./corridor { Corridor, Delay, Step, Stop, Travel }
 import ./fraction { Fraction }
@@ -106,8 +107,8 @@ pub fn chance(all: [Journey], happens: fn(Journey) -> Bool) -> Fraction {
   mean(all, journey => if happens(journey) { 1 } else { 0 })
 }
 
-// A signal that's green for the first `green` seconds from `offset` in each minute, and can hold its
-// green for 10 more.
+// A signal that's green for the first `green` seconds from `offset` in each minute, and can hold
+// its green for 10 more.
 pub fn light(name: Name, offset: Int, green: Int) -> Step {
   :signal(Signal {
     name,

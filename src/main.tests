@@ -1,0 +1,70 @@
+// These tests run the real main on a simulated machine.
+import server/scenarios { CommandResult, run_command }
+
+// The bus reaches A at second 25 (1 in 4) or 32 (3 in 4), and A is green until 30. B is 20 s on,
+// and is green from 25 to 50 and from 85. So A's extension only brings the bus to a red light at B,
+// unless B is held too.
+const corridor_json: [u8] = embed "../examples/two-lights.json"
+
+fn with_tool(scene: fn()) {
+  scenarios.run(main, autostart: false, files: [("in.json", corridor_json)], scene)
+}
+
+fn printed(text: Str) -> CommandResult { CommandResult { stdout: "{text}\n" } }
+
+fn refused(exit_code: u8, message: Str) -> CommandResult {
+  CommandResult { exit_code, stderr: "green-lights: {message}\n" }
+}
+
+test "forecast shows today's journey, from a file or standard input" with scenarios {
+  expected = printed("""
+    Signal  Stop chance  Mean wait
+    A             75.0%    21.00 s
+    B             75.0%     3.75 s
+
+    Journey       Today
+    Mean        75.00 s
+    Fastest        45 s
+    Median         85 s
+    95% within     85 s
+    Slowest        85 s
+    """)
+
+  with_tool(() => {
+    expect run_command("forecast in.json") == expected
+    expect run_command("forecast -", input: corridor_json) == expected
+  })
+}
+
+test "forecast claims no saving for seconds that the next light takes back" with scenarios {
+  with_tool(() => {
+    expect run_command("forecast in.json --equip A") == printed("""
+      Equipping A saves 0.00 s on the mean journey.
+
+      Signal  Stop chance  Equipped  Mean wait  Equipped
+      A             75.0%      0.0%    21.00 s    0.00 s
+      B             75.0%     75.0%     3.75 s   24.75 s
+
+      Journey       Today  Equipped
+      Mean        75.00 s   75.00 s
+      Fastest        45 s      45 s
+      Median         85 s      85 s
+      95% within     85 s      85 s
+      Slowest        85 s      85 s
+
+      Signal  Green held  Cross green  At worst  Minimum
+      A            75.0%         24 s      21 s     18 s
+      """)
+  })
+}
+
+test "each mistake has its message and exit code" with scenarios {
+  with_tool(() => {
+    expect run_command("forecast in.json -e C") == refused(1, `the route has no signal named "C"`)
+    expect run_command("forecast in.json -e A -e A") == refused(1, `"A" is listed twice`)
+    expect run_command("forecast -", input: `{"route": []}`)
+      == refused(1, `line 1: "departure": is needed`)
+    expect run_command("forecast gone.json") == refused(2, `"gone.json": no such file or folder`)
+    expect run_command("forecast").exit_code == 2
+  })
+}

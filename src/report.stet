@@ -1,0 +1,97 @@
+// The reports that people read.
+import printf
+import unicode
+import ./forecast { Forecast }
+import ./signal { Name }
+
+// The journey as it is today.
+pub fn summary(today: Forecast) -> Text {
+  var signals: List<List<Text>> = [["Signal", "Stop chance", "Mean wait"]]
+  for junction in today.junctions {
+    signals.push([
+      junction.signal.name,
+      junction.stop_chance().as_percent(),
+      junction.mean_wait().as_seconds(),
+    ])
+  }
+
+  [format(signals), journey_table(["Today"], [today])].join("\n")
+}
+
+// The journey today beside the journey with some signals equipped.
+pub fn comparison(today: Forecast, equipped: Forecast) -> Text {
+  names = name_list(equipped.equipped_names())
+  saving = forecast.saving(today, equipped).as_seconds()
+  [
+    "Equipping {names} saves {saving} on the mean journey.\n",
+    signal_comparison(today, equipped),
+    journey_table(["Today", "Equipped"], [today, equipped]),
+    extension_table(equipped),
+  ].join("\n")
+}
+
+fn signal_comparison(today: Forecast, equipped: Forecast) -> Text {
+  var rows: List<List<Text>> = [["Signal", "Stop chance", "Equipped", "Mean wait", "Equipped"]]
+  for at, before in today.junctions {
+    after = equipped.junctions[at]
+    rows.push([
+      before.signal.name,
+      before.stop_chance().as_percent(),
+      after.stop_chance().as_percent(),
+      before.mean_wait().as_seconds(),
+      after.mean_wait().as_seconds(),
+    ])
+  }
+
+  format(rows)
+}
+
+table Percentile | label: Str   | percent: Int {
+  fastest        | "Fastest"    | 0
+  median         | "Median"     | 50
+  nearly_all     | "95% within" | 95
+  slowest        | "Slowest"    | 100
+}
+
+fn journey_table(headings: [Text], columns: [Forecast]) -> Text {
+  var rows: List<List<Text>> = [row("Journey", headings)]
+  rows.push(row("Mean", columns.map(column => column.mean_journey().as_seconds())))
+  for percentile in Percentile.all {
+    times = columns.map(column => "{column.journey_percentile(percentile.percent)} s")
+    rows.push(row(percentile.label, times))
+  }
+
+  format(rows)
+}
+
+// What the bus's priority costs each cross street.
+fn extension_table(equipped: Forecast) -> Text {
+  var rows: List<List<Text>> = [["Signal", "Green held", "Cross green", "At worst", "Minimum"]]
+  for junction in equipped.junctions {
+    if not junction.is_equipped { continue }
+    rows.push([
+      junction.signal.name,
+      junction.extension_chance().as_percent(),
+      "{junction.signal.cross_green} s",
+      "{junction.shortest_cross_green()} s",
+      "{junction.signal.cross_min_green} s",
+    ])
+  }
+
+  format(rows)
+}
+
+fn name_list(names: [Name]) -> Text { printf.replace_control_chars(names.join(" + ")) }
+
+fn row(label: Str, cells: [Text]) -> List<Text> {
+  var whole: List<Text> = [label]
+  whole.extend(cells)
+  whole
+}
+
+// The first row has the headings. The first column has labels, and the others have numbers.
+fn format(rows: [List<Text>]) -> Text {
+  alignments =
+    List<unicode.Align>.filled_by(rows[0].size, at => if at == 0 { :left } else { :right })
+  unicode.format_table(rows, alignments)
+}
