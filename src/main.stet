@@ -2,6 +2,7 @@
 import cli
 import io
 import system
+import ./arrivals
 import ./corridor { Corridor }
 import ./forecast
 import ./report
@@ -10,6 +11,7 @@ import ./signal { Name }
 // Works out a bus's exact odds along a corridor of signals and stops, which a JSON file describes.
 type Command =
   | forecast(file: cli.FileOrDash, Equipment)  // show stop chances and journey times
+  | arrivals(file: cli.FileOrDash, Equipment)  // list each second's arrival chance, as CSV
 
 data Equipment {
   equip: List<Name>,  // let this signal hold its green
@@ -29,9 +31,15 @@ fn forecast_report(road: Corridor, equipped: [Name]) -> Text {
   report.comparison(today, forecast.run(road, equipped))
 }
 
+fn arrivals_report(road: Corridor, equipped: [Name]) -> Text {
+  road.check_choice(equipped)
+  arrivals.as_csv(forecast.run(road, equipped))
+}
+
 fn run(command: Command) -> Text {
   match command {
     :forecast(file, options) => forecast_report(load(file), options.equip)
+    :arrivals(file, options) => arrivals_report(load(file), options.equip)
   }
 }
 

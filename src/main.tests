@@ -58,9 +58,24 @@ test "forecast claims no saving for seconds that the next light takes back" with
   })
 }
 
+test "arrivals lists each second's chance" with scenarios {
+  with_tool(() => {
+    expect run_command("arrivals in.json --equip A") == printed("""
+      point,name,second,chance,ways,out_of
+      signal,A,25,0.250000000,1,4
+      signal,A,32,0.750000000,3,4
+      signal,B,45,0.250000000,1,4
+      signal,B,52,0.750000000,3,4
+      end,,45,0.250000000,1,4
+      end,,85,0.750000000,3,4
+      """)
+  })
+}
+
 test "each mistake has its message and exit code" with scenarios {
   with_tool(() => {
     expect run_command("forecast in.json -e C") == refused(1, `the route has no signal named "C"`)
+    expect run_command("arrivals in.json -e C") == refused(1, `the route has no signal named "C"`)
     expect run_command("forecast in.json -e A -e A") == refused(1, `"A" is listed twice`)
     expect run_command("forecast -", input: `{"route": []}`)
       == refused(1, `line 1: "departure": is needed`)
