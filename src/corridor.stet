@@ -59,6 +59,7 @@ pub type Problem =
   | repeated_signal(Text)
   | unknown_signal(Text)
   | repeated_choice(Text)
+  | no_candidates
   | too_long
 
 pub fn Problem.message(self) -> Text {
@@ -69,6 +70,7 @@ pub fn Problem.message(self) -> Text {
     :repeated_signal(name) => "two signals are named \"{name}\""
     :unknown_signal(name) => "the route has no signal named \"{name}\""
     :repeated_choice(name) => "\"{name}\" is listed twice"
+    :no_candidates => "the corridor lists no candidates to choose from"
     :too_long => "the journey could end after second {Int.max_value()}"
   }
 }

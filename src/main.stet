@@ -6,22 +6,39 @@ import ./arrivals
 import ./corridor { Corridor }
 import ./forecast
 import ./report
+import ./search
 import ./signal { Name }
 
 // Works out a bus's exact odds along a corridor of signals and stops, which a JSON file describes.
 type Command =
+  | plan(file: cli.FileOrDash, Budget)         // find the best candidates to equip
   | forecast(file: cli.FileOrDash, Equipment)  // show stop chances and journey times
   | arrivals(file: cli.FileOrDash, Equipment)  // list each second's arrival chance, as CSV
+
+type Count = Size where it >= 1
+
+data Budget {
+  junctions: Count,  // equip at most this many
+}
 
 data Equipment {
   equip: List<Name>,  // let this signal hold its green
 }
 
 Command is cli.Cli
+Budget is cli.Cli { junctions as "-n --junctions N" }
 Equipment is cli.Cli { equip as "-e --equip SIGNAL" }
 
 fn load(file: cli.FileOrDash) -> Corridor {
   corridor.read(io.reader_or_stdin(file.path()).read_all())
+}
+
+fn plan_report(road: Corridor, budget: Count) -> Text {
+  if road.candidates.is_empty() { fail corridor.Problem.no_candidates }
+
+  // The search only proposes. Each figure that's printed comes from a run of the whole route.
+  choices = search.best_choices(road, budget).map(equipped => forecast.run(road, equipped))
+  report.recommendation(forecast.run(road, []), choices, budget)
 }
 
 fn forecast_report(road: Corridor, equipped: [Name]) -> Text {
@@ -38,6 +55,7 @@ fn arrivals_report(road: Corridor, equipped: [Name]) -> Text {
 
 fn run(command: Command) -> Text {
   match command {
+    :plan(file, budget) => plan_report(load(file), budget.junctions)
     :forecast(file, options) => forecast_report(load(file), options.equip)
     :arrivals(file, options) => arrivals_report(load(file), options.equip)
   }

@@ -72,6 +72,42 @@ test "arrivals lists each second's chance" with scenarios {
   })
 }
 
+test "plan finds two junctions that only help together" with scenarios {
+  with_tool(() => {
+    expect run_command("plan in.json --junctions 2") == printed("""
+      Best choice of up to 2 junctions  Junctions  Mean saving
+      A + B                                     2      24.75 s
+
+      Equipping A + B saves 24.75 s on the mean journey.
+
+      Signal  Stop chance  Equipped  Mean wait  Equipped
+      A             75.0%      0.0%    21.00 s    0.00 s
+      B             75.0%      0.0%     3.75 s    0.00 s
+
+      Journey       Today  Equipped
+      Mean        75.00 s   50.25 s
+      Fastest        45 s      45 s
+      Median         85 s      52 s
+      95% within     85 s      52 s
+      Slowest        85 s      52 s
+
+      Signal  Green held  Cross green  At worst  Minimum
+      A            75.0%         24 s      21 s     18 s
+      B            75.0%         29 s      26 s     15 s
+      """)
+  })
+}
+
+test "plan says when equipment would be wasted" with scenarios {
+  with_tool(() => {
+    today = run_command("forecast in.json").stdout
+    expect run_command("plan in.json -n 1").stdout
+      == "Equipping up to 1 junction from the candidates saves no time.\n\n{today}"
+    expect run_command("plan in.json -n 3").stdout.lines()[2]
+      == "Equipping more of the candidates, up to 3, saves nothing further."
+  })
+}
+
 test "each mistake has its message and exit code" with scenarios {
   with_tool(() => {
     expect run_command("forecast in.json -e C") == refused(1, `the route has no signal named "C"`)
@@ -80,6 +116,9 @@ test "each mistake has its message and exit code" with scenarios {
     expect run_command("forecast -", input: `{"route": []}`)
       == refused(1, `line 1: "departure": is needed`)
     expect run_command("forecast gone.json") == refused(2, `"gone.json": no such file or folder`)
+    expect run_command("plan - -n 1", input: `{"departure": 0, "route": []}`)
+      == refused(1, "the corridor lists no candidates to choose from")
+    expect run_command("plan in.json -n 0").exit_code == 2
     expect run_command("forecast").exit_code == 2
   })
 }

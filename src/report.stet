@@ -30,6 +30,27 @@ pub fn comparison(today: Forecast, equipped: Forecast) -> Text {
   ].join("\n")
 }
 
+// `choices` has the best forecast for each number of junctions that's worth equipping, fewest
+// first.
+pub fn recommendation(today: Forecast, choices: [Forecast], budget: Int) -> Text {
+  limit = budget.with_noun("junction", "junctions")
+  best = choices.last()
+    else return "Equipping up to {limit} from the candidates saves no time.\n\n{summary(today)}"
+
+  var rows: List<List<Text>> = [["Best choice of up to {limit}", "Junctions", "Mean saving"]]
+  for choice in choices {
+    names = choice.equipped_names()
+    rows.push([name_list(names), "{names.size}", forecast.saving(today, choice).as_seconds()])
+  }
+
+  var text = format(rows)
+  if best.equipped_names().size < budget {
+    text.add("Equipping more of the candidates, up to {budget}, saves nothing further.\n")
+  }
+
+  "{text}\n{comparison(today, best)}"
+}
+
 fn signal_comparison(today: Forecast, equipped: Forecast) -> Text {
   var rows: List<List<Text>> = [["Signal", "Stop chance", "Equipped", "Mean wait", "Equipped"]]
   for at, before in today.junctions {
