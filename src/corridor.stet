@@ -2,6 +2,7 @@
 import big { Integer }
 import json { Json }
 import scan
+import ./journeys { Measure, tally, tally_after }
 import ./signal { Name, Seconds, Signal }
 
 // Odds are relative to the others at the same stop, so they may be percentages or counts of buses.
@@ -27,6 +28,10 @@ pub Corridor is Json
 // How long the step may take a bus that reaches it at `arrival`, with these signals equipped.
 pub fn Step.delays(self, arrival: Seconds, equipped: [Name]) -> List<Delay> {
   claim result.sum(delay => delay.odds) == @exact_total_odds()
+  claim every rest: List<Step>, measure: Measure {
+    tally_after(result, rest, equipped, arrival, measure)
+      == tally([self] + rest, equipped, arrival, measure)
+  }
 
   match self {
     :travel(travel) => [Delay { seconds: travel.seconds, odds: 1 }]

@@ -1,8 +1,9 @@
 // One bus's whole journey, with some of the signals equipped.
-import ./corridor { Corridor }
+import ./corridor { Corridor, Step }
 import ./fraction { Fraction }
+import ./journeys { Measure, tally }
 import ./signal { Crossing, Name, Seconds, Signal }
-import ./spread { Spread }
+import ./spread { Spread, onward }
 
 // A signal on the route, and when the bus gets there.
 pub data Junction { signal: Signal, is_equipped: Bool, arrivals: Spread }
@@ -13,9 +14,45 @@ pub data Forecast {
   end: Spread,  // when the bus finishes the last step
 }
 
+// Whether `junctions` has the route's signals in order, each with its exact arrivals.
+pub spec fn lists_each_signal(
+  junctions: [Junction],
+  route: [Step],
+  equipped: [Name],
+  departure: Int,
+) -> Bool {
+  step = route.last() else return junctions.size == 0
+  before = route[..route.size - 1]
+  :signal(signal) = step else return lists_each_signal(junctions, before, equipped, departure)
+  junction = junctions.last() else return false
+
+  junction.signal == signal
+    and junction.is_equipped == equipped.has(signal.name)
+    and junction.arrivals.is_exact(before, equipped, departure)
+    and lists_each_signal(junctions[..junctions.size - 1], before, equipped, departure)
+}
+
 pub fn run(corridor: Corridor, equipped: [Name]) -> Forecast {
+  claim result.departure == corridor.departure
+  claim result.end.is_exact(corridor.route, equipped, corridor.departure)
+  claim lists_each_signal(result.junctions, corridor.route, equipped, corridor.departure)
+
   var junctions = List<Junction>(), position = Spread.certain(corridor.departure)
-  for step in corridor.route {
+  for at, step in corridor.route {
+    invariant lists_each_signal(junctions, corridor.route[..at], equipped, corridor.departure)
+    invariant every end in at..=corridor.route.size {
+      every measure: Measure {
+        onward(position.ways.entry_list(), corridor.route[at..end], equipped, measure)
+          == tally(corridor.route[..end], equipped, corridor.departure, measure)
+      }
+    }
+
+    prove corridor.route[at..at] == []
+    prove position.is_exact(corridor.route[..at], equipped, corridor.departure)
+    prove every end in at + 1..=corridor.route.size {
+      corridor.route[at..end] == [step] + corridor.route[at + 1..end]
+    }
+
     if step is :signal(signal) {
       junctions.push(Junction {
         signal,
@@ -48,6 +85,46 @@ pub fn Forecast.journey_percentile(self, percent: Int) -> Seconds {
 // of it.
 pub fn saving(unequipped: Forecast, equipped: Forecast) -> Fraction {
   unequipped.mean_journey().minus(equipped.mean_journey())
+}
+
+// A saving is exactly how much sooner the journeys end, on average, and it's never negative.
+pub proof fn saving_is_end_to_end(corridor: Corridor, equipped: [Name]) {
+  spec saved = saving(run(corridor, []), run(corridor, equipped))
+
+  claim saved.numerator.value() * tally(corridor.route, [], corridor.departure, :count)
+    == saved.denominator.value() * (
+      tally(corridor.route, [], corridor.departure, :end_second)
+        - tally(corridor.route, equipped, corridor.departure, :end_second)
+    )
+  claim saved.numerator.value() >= 0
+
+  journeys.same_count(corridor.route, [], corridor.departure, equipped, corridor.departure)
+  journeys.never_later(
+    corridor.route,
+    equipped,
+    corridor.departure,
+    [],
+    corridor.departure,
+    :end_second,
+  )
+  mean_journey_is_exact(run(corridor, []), corridor.route, [])
+  mean_journey_is_exact(run(corridor, equipped), corridor.route, equipped)
+}
+
+// The mean journey is the mean of every journey's end, less the departure.
+pub proof fn mean_journey_is_exact(forecast: Forecast, route: [Step], equipped: [Name]) {
+  require forecast.end.is_exact(route, equipped, forecast.departure)
+
+  spec count = tally(route, equipped, forecast.departure, :count)
+
+  claim forecast.mean_journey().denominator.value() == count
+  claim forecast.mean_journey().numerator.value()
+    == tally(route, equipped, forecast.departure, :end_second) - forecast.departure * count
+
+  spec entries = forecast.end.ways.entry_list()
+  spread.exact_chance(forecast.end, route, equipped, forecast.departure, 0)
+  prove onward(entries, [], equipped, :end_second)
+    == entries.sum(entry => entry.value.value() * entry.key)
 }
 
 pub fn Junction.stop_chance(self) -> Fraction {

@@ -36,6 +36,14 @@ pub spec fn Signal.allows(self, extension: Int) -> Bool {
   0 <= extension <= @max_extension and @cross_green - extension >= @cross_min_green
 }
 
+// The second in which a bus crosses: at once if the light is green or may be held green, and
+// otherwise when the next cycle begins.
+pub spec fn Signal.leaving(self, arrival: Int, is_equipped: Bool) -> Int {
+  extension = if is_equipped { min(@max_extension, @cross_green - @cross_min_green) } else { 0 }
+  if @is_green(arrival, extension) { return arrival }
+  @offset + ((arrival - @offset).floor_div(@cycle) + 1) * @cycle
+}
+
 // The longest that the green can be held, once the junction is equipped.
 pub fn Signal.longest_extension(self) -> Seconds {
   claim @allows(result) and not @allows(result + 1)
@@ -45,6 +53,8 @@ pub fn Signal.longest_extension(self) -> Seconds {
 
 // The green is held only if that gets the bus through, and only until the bus has crossed.
 pub fn Signal.crossing(self, arrival: Seconds, is_equipped: Bool) -> Crossing {
+  claim arrival + result.wait == @leaving(arrival, is_equipped)
+
   // The cross street keeps its minimum green, and only an equipped junction takes any of it.
   claim @allows(result.extension)
   claim is_equipped or result.extension == 0
@@ -75,13 +85,12 @@ pub fn Signal.crossing(self, arrival: Seconds, is_equipped: Bool) -> Crossing {
 // A bus that arrives no later, at a junction that's at least as well equipped, leaves no later.
 pub proof fn never_overtaken(
   signal: Signal,
-  early: Seconds,
+  early: Int,
   early_is_equipped: Bool,
-  late: Seconds,
+  late: Int,
   late_is_equipped: Bool,
 ) {
   require early <= late, early_is_equipped or not late_is_equipped
 
-  claim early + signal.crossing(early, early_is_equipped).wait
-    <= late + signal.crossing(late, late_is_equipped).wait
+  claim signal.leaving(early, early_is_equipped) <= signal.leaving(late, late_is_equipped)
 }

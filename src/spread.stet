@@ -2,6 +2,7 @@
 import big { Integer }
 import ./corridor { Delay, Step }
 import ./fraction { Fraction }
+import ./journeys { Measure, tally, tally_after }
 import ./signal { Name, Seconds }
 
 // The chance of a second is its `ways` divided by `out_of`. These are big integers, since `out_of`
@@ -21,7 +22,49 @@ pub spec fn all_possible(ways: Map<Seconds, Integer>) -> Bool {
   every _, count in ways { count.value() > 0 }
 }
 
+// Adds up `measure` over every journey that goes on from these seconds through `steps`.
+pub spec fn onward(
+  entries: [MapEntry<Seconds, Integer>],
+  steps: [Step],
+  equipped: [Name],
+  measure: Measure,
+) -> Int {
+  entries.sum(entry => entry.value.value() * tally(steps, equipped, entry.key, measure))
+}
+
+// Whether this is just what following every journey through `steps` would give.
+pub spec fn Spread.is_exact(self, steps: [Step], equipped: [Name], departure: Int) -> Bool {
+  every measure: Measure {
+    onward(@ways.entry_list(), [], equipped, measure) == tally(steps, equipped, departure, measure)
+  }
+}
+
+// What that means for the two numbers that make up a second's chance.
+pub proof fn exact_chance(
+  spread: Spread,
+  steps: [Step],
+  equipped: [Name],
+  departure: Int,
+  second: Int,
+) {
+  require spread.is_exact(steps, equipped, departure)
+
+  claim spread.out_of.value() == tally(steps, equipped, departure, :count)
+  claim (if spread.ways.get(second) is some(ways) { ways.value() } else { 0 })
+    == tally(steps, equipped, departure, :ends_at(second))
+
+  prove onward(spread.ways.entry_list(), [], equipped, :count) == total(spread.ways)
+  prove onward(spread.ways.entry_list(), [], equipped, :ends_at(second))
+    == spread.ways.entry_list()
+      .sum(entry => if entry.key == second { entry.value.value() } else { 0 })
+}
+
 pub fn Spread.certain(second: Seconds) -> Spread {
+  claim every steps: List<Step>, equipped: List<Name>, measure: Measure {
+    onward(result.ways.entry_list(), steps, equipped, measure)
+      == tally(steps, equipped, second, measure)
+  }
+
   var ways = Map<Seconds, Integer>()
   ways[second] = Integer.from_int(1)
   Spread { ways, out_of: Integer.from_int(1) }
@@ -29,11 +72,21 @@ pub fn Spread.certain(second: Seconds) -> Spread {
 
 // When the bus finishes `step`, if this is when it begins it.
 pub fn Spread.after(self, step: Step, equipped: [Name]) -> Spread {
+  // Merging the journeys that meet in the same second changes nothing that follows.
+  claim every rest: List<Step>, measure: Measure {
+    onward(result.ways.entry_list(), rest, equipped, measure)
+      == onward(@ways.entry_list(), [step] + rest, equipped, measure)
+  }
+
   var next = Map<Seconds, Integer>()
   for at in 0..@ways.size {
     invariant all_possible(next)
     invariant total(next)
       == @ways.entry_list()[..at].sum(entry => entry.value.value()) * step.exact_total_odds()
+    invariant every rest: List<Step>, measure: Measure {
+      onward(next.entry_list(), rest, equipped, measure)
+        == onward(@ways.entry_list()[..at], [step] + rest, equipped, measure)
+    }
 
     second = @ways.key_at(at)
     scatter(edit next, second, @ways.value_at(at), step.delays(second, equipped))
@@ -47,18 +100,77 @@ fn scatter(edit next: Map<Seconds, Integer>, second: Seconds, ways: Integer, del
   proved require ways.value() > 0 and all_possible(next)
   claim all_possible(next)
   claim total(next) == total(old next) + ways.value() * delays.sum(delay => delay.odds)
+  claim every rest: List<Step>, equipped: List<Name>, measure: Measure {
+    onward(next.entry_list(), rest, equipped, measure)
+      == onward((old next).entry_list(), rest, equipped, measure)
+        + ways.value() * tally_after(delays, rest, equipped, second, measure)
+  }
 
   for at, delay in delays {
     invariant all_possible(next)
     invariant total(next) == total(old next) + ways.value() * delays[..at].sum(each => each.odds)
+    invariant every rest: List<Step>, equipped: List<Name>, measure: Measure {
+      onward(next.entry_list(), rest, equipped, measure)
+        == onward((old next).entry_list(), rest, equipped, measure)
+          + ways.value() * tally_after(delays[..at], rest, equipped, second, measure)
+    }
 
     if delay.odds == 0 { continue }
-    edit reached = next.get_or_insert(second + delay.seconds, Integer.from_int(0))
-    reached = reached.add(ways.mul_int(delay.odds))
+    add_ways(edit next, second + delay.seconds, ways.mul_int(delay.odds))
   }
 }
 
+fn add_ways(edit next: Map<Seconds, Integer>, second: Seconds, ways: Integer) {
+  proved require ways.value() > 0 and all_possible(next)
+  claim all_possible(next) and total(next) == total(old next) + ways.value()
+  claim every rest: List<Step>, equipped: List<Name>, measure: Measure {
+    onward(next.entry_list(), rest, equipped, measure)
+      == onward((old next).entry_list(), rest, equipped, measure)
+        + ways.value() * tally(rest, equipped, second, measure)
+  }
+
+  edit reached = next.get_or_insert(second, Integer.from_int(0))
+  reached = reached.add(ways)
+
+  spec before = (old next).entry_list()
+  spec now = next[second]
+  prove next.entry_list() == map_with_entry(before, second, now)
+  prove every rest: List<Step>, equipped: List<Name>, measure: Measure {
+    onward(next.entry_list(), rest, equipped, measure)
+      == onward(before, rest, equipped, measure)
+        + ways.value() * tally(rest, equipped, second, measure)
+  } by {
+    one_second_grows(before, second, now, ways.value(), rest, equipped, measure)
+  }
+}
+
+proof fn one_second_grows(
+  entries: [MapEntry<Seconds, Integer>],
+  second: Seconds,
+  now: Integer,
+  added: Int,
+  rest: [Step],
+  equipped: [Name],
+  measure: Measure,
+) {
+  require now.value()
+    == added + (if map_get(entries, second) is some(was) { was.value() } else { 0 })
+  claim onward(map_with_entry(entries, second, now), rest, equipped, measure)
+    == onward(entries, rest, equipped, measure) + added * tally(rest, equipped, second, measure)
+
+  map_sum_with(
+    entries,
+    second,
+    now,
+    entry => entry.value.value() * tally(rest, equipped, entry.key, measure),
+  )
+}
+
 pub fn Spread.mean(self, measure: fn(Seconds) -> Int) -> Fraction {
+  claim result.numerator.value()
+    == @ways.entry_list().sum(entry => entry.value.value() * measure(entry.key))
+  claim result.denominator == @out_of
+
   var sum = Integer.from_int(0)
   for second, ways in @ways { sum = sum.add(ways.mul_int(measure(second))) }
   Fraction(sum, @out_of)

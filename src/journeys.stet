@@ -1,0 +1,136 @@
+// What the program's answers mean, for claims. It follows every combination of delays by itself,
+// with no merging of seconds, and is never run.
+import ./corridor { Delay, Step }
+import ./signal { Name }
+
+// Something to measure about the second at which a journey ends.
+pub spec type Measure =
+  | count            // 1 for every journey
+  | ends_at(Int)     // 1 if it ends in this second
+  | ends_after(Int)  // 1 if it ends later than this second
+  | end_second       // the second itself
+
+pub spec fn Measure.of(self, second: Int) -> Int {
+  match self {
+    :count => 1
+    :ends_at(wanted) => if second == wanted { 1 } else { 0 }
+    :ends_after(deadline) => if second > deadline { 1 } else { 0 }
+    :end_second => second
+  }
+}
+
+// Adds up `measure` over every journey through `steps` that begins at `second`, each multiplied by
+// the odds of all its delays.
+pub spec fn tally(steps: [Step], equipped: [Name], second: Int, measure: Measure) -> Int {
+  decreases steps.size
+
+  if steps.size == 0 { return measure.of(second) }
+  rest = steps[1..]
+  match steps[0] {
+    :travel(travel) => tally(rest, equipped, second + travel.seconds, measure)
+    :stop(stop) => {
+      stop.delays.sum(delay => delay.odds * tally(rest, equipped, second + delay.seconds, measure))
+    }
+    :signal(signal) => {
+      tally(rest, equipped, signal.leaving(second, equipped.has(signal.name)), measure)
+    }
+  }
+}
+
+// The same, for a bus that's first held up by one of `delays`.
+pub spec fn tally_after(
+  delays: [Delay],
+  steps: [Step],
+  equipped: [Name],
+  second: Int,
+  measure: Measure,
+) -> Int {
+  delays.sum(delay => delay.odds * tally(steps, equipped, second + delay.seconds, measure))
+}
+
+// The odds of all the journeys add up to the same, whatever the signals do.
+pub proof fn same_count(
+  steps: [Step],
+  equipped: [Name],
+  second: Int,
+  other_equipped: [Name],
+  other_second: Int,
+) {
+  claim tally(steps, equipped, second, :count) == tally(steps, other_equipped, other_second, :count)
+  decreases steps.size
+
+  if steps.size == 0 { return }
+  rest = steps[1..]
+  match steps[0] {
+    :travel(travel) => same_count(
+      rest,
+      equipped,
+      second + travel.seconds,
+      other_equipped,
+      other_second + travel.seconds,
+    )
+    :stop(stop) => {
+      prove every delay in stop.delays {
+        tally(rest, equipped, second + delay.seconds, :count)
+          == tally(rest, other_equipped, other_second + delay.seconds, :count)
+      } by {
+        same_count(
+          rest,
+          equipped,
+          second + delay.seconds,
+          other_equipped,
+          other_second + delay.seconds,
+        )
+      }
+    }
+    :signal(light) => same_count(
+      rest,
+      equipped,
+      light.leaving(second, equipped.has(light.name)),
+      other_equipped,
+      light.leaving(other_second, other_equipped.has(light.name)),
+    )
+  }
+}
+
+// Equipping more junctions, or setting off sooner, never raises the mean end of the journey, or the
+// chance of ending after any deadline.
+pub proof fn never_later(
+  steps: [Step],
+  more: [Name],
+  early: Int,
+  fewer: [Name],
+  late: Int,
+  measure: Measure,
+) {
+  require early <= late, every name in fewer { more.has(name) }
+  require measure is :end_second | :ends_after(_)
+  claim tally(steps, more, early, measure) <= tally(steps, fewer, late, measure)
+  decreases steps.size
+
+  if steps.size == 0 { return }
+  rest = steps[1..]
+  match steps[0] {
+    :travel(travel) =>
+      never_later(rest, more, early + travel.seconds, fewer, late + travel.seconds, measure)
+    :stop(stop) => {
+      prove every delay in stop.delays {
+        delay.odds * tally(rest, more, early + delay.seconds, measure)
+          <= delay.odds * tally(rest, fewer, late + delay.seconds, measure)
+      } by {
+        never_later(rest, more, early + delay.seconds, fewer, late + delay.seconds, measure)
+      }
+    }
+    :signal(light) => {
+      signal.never_overtaken(light, early, more.has(light.name), late, fewer.has(light.name))
+      never_later(
+        rest,
+        more,
+        light.leaving(early, more.has(light.name)),
+        fewer,
+        light.leaving(late, fewer.has(light.name)),
+        measure,
+      )
+    }
+  }
+}
