@@ -122,6 +122,7 @@ pub proof fn never_later(
       }
     }
     :signal(light) => {
+      // The bus that is ahead at this light is still ahead after it.
       signal.never_overtaken(light, early, more.has(light.name), late, fewer.has(light.name))
       never_later(
         rest,

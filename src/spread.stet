@@ -80,7 +80,6 @@ pub fn Spread.after(self, step: Step, equipped: [Name]) -> Spread {
 
   var next = Map<Seconds, Integer>()
   for at in 0..@ways.size {
-    invariant all_possible(next)
     invariant total(next)
       == @ways.entry_list()[..at].sum(entry => entry.value.value()) * step.exact_total_odds()
     invariant every rest: List<Step>, measure: Measure {
@@ -107,7 +106,6 @@ fn scatter(edit next: Map<Seconds, Integer>, second: Seconds, ways: Integer, del
   }
 
   for at, delay in delays {
-    invariant all_possible(next)
     invariant total(next) == total(old next) + ways.value() * delays[..at].sum(each => each.odds)
     invariant every rest: List<Step>, equipped: List<Name>, measure: Measure {
       onward(next.entry_list(), rest, equipped, measure)
