@@ -1,0 +1,93 @@
+#!/usr/bin/env python3
+"""Runs the built program, $PROGRAM, on corridors whose odds are far too fine for 64 bits."""
+import csv
+import itertools
+import json
+import os
+import random
+import subprocess
+from collections import Counter
+from fractions import Fraction
+
+
+def make_corridor(signals, candidates, delays):
+    rng = random.Random(1)
+    route = []
+    for index in range(signals):
+        if index % 2 == 0:
+            odds = [{"seconds": 10 + k, "odds": rng.randint(1, 5000)} for k in range(delays)]
+            route.append({"type": "stop", "name": f"P{index}", "delays": odds})
+        route.append({"type": "travel", "seconds": rng.randint(20, 60)})
+        cycle, green = rng.choice([90, 100, 120]), rng.randint(35, 55)
+        route.append({
+            "type": "signal", "name": f"S{index}", "cycle": cycle, "offset": rng.randrange(cycle),
+            "green": green, "cross_green": cycle - green - 8, "cross_min_green": 25,
+            "max_extension": 12,
+        })
+    names = [f"S{index * signals // candidates}" for index in range(candidates)]
+    return {"departure": 25200, "candidates": names, "route": route}
+
+
+def run(corridor, *arguments):
+    command = [os.environ["PROGRAM"], *arguments, "-"]
+    return subprocess.run(
+        command, input=json.dumps(corridor), stdout=subprocess.PIPE, text=True, check=True
+    ).stdout
+
+
+def mean_end(corridor, equipped):
+    """The mean second at which the route ends, worked out without the program."""
+    ways = Counter({corridor["departure"]: 1})
+    for step in corridor["route"]:
+        following = Counter()
+        for second, count in ways.items():
+            if step["type"] == "travel":
+                following[second + step["seconds"]] += count
+            elif step["type"] == "stop":
+                for delay in step["delays"]:
+                    following[second + delay["seconds"]] += count * delay["odds"]
+            else:
+                green = step["green"]
+                if step["name"] in equipped:
+                    green += min(step["max_extension"], step["cross_green"] - step["cross_min_green"])
+                phase = (second - step["offset"]) % step["cycle"]
+                following[second if phase < green else second - phase + step["cycle"]] += count
+        ways = following
+    return Fraction(sum(second * count for second, count in ways.items()), sum(ways.values()))
+
+
+def recommendation(corridor, budget):
+    """The junctions that plan recommends, and the saving that it claims."""
+    lines = run(corridor, "plan", "--junctions", str(budget)).splitlines()
+    line = next(line for line in lines if line.endswith("on the mean journey."))
+    names, rest = line.removeprefix("Equipping ").split(" saves ")
+    return names.split(" + "), Fraction(rest.split()[0])
+
+
+def check_search():
+    corridor = make_corridor(signals=14, candidates=9, delays=20)
+    choices = [c for size in range(4) for c in itertools.combinations(corridor["candidates"], size)]
+    best = min(choices, key=lambda choice: mean_end(corridor, choice))
+    assert recommendation(corridor, 3)[0] == list(best)
+
+
+def check_long_corridor():
+    corridor = make_corridor(signals=40, candidates=20, delays=60)
+    equipped, saving = recommendation(corridor, 5)
+    end = mean_end(corridor, equipped)
+    assert abs(saving - (mean_end(corridor, []) - end)) <= Fraction(1, 200)
+
+    exact, rounded, listed_end = Counter(), Counter(), 0
+    options = [word for name in equipped for word in ("--equip", name)]
+    for row in csv.DictReader(run(corridor, "arrivals", *options).splitlines()):
+        chance = Fraction(int(row["ways"]), int(row["out_of"]))
+        exact[row["name"]] += chance
+        rounded[row["name"]] += Fraction(row["chance"])
+        if row["point"] == "end":
+            listed_end += int(row["second"]) * chance
+    assert list(exact.values()) == list(rounded.values()) == [1] * 41
+    assert listed_end == end
+
+
+check_search()
+check_long_corridor()
