@@ -57,7 +57,13 @@ test "a tie goes to the junction that comes first" {
   // Either extension has the bus waiting at C for the green at 70. With neither, it gets there
   // at 72.
   route: List<Step> = [light("A", 35, 30), road(10), light("B", 7, 33), road(5), light("C", 10, 10)]
-  corridor = Corridor { departure: 10, route, candidates: ["B", "A"] }
+
+  // The bus always finds these green. As candidates, they put A and B on each side of the cut.
+  before = List.filled_by(each(0, 1), index => light("Before {index}", 0, 30))
+  after = List.filled_by(each(0, 2), index => light("After {index}", 0, 30))
+
+  var corridor = Corridor { departure: 10, route: before + route + after }
+  corridor.candidates = corridor.signal_names().filter(name => name != "C").reversed()
   expect best_choices(corridor, 2) == [["A"]]
   expect best_choices(Corridor { ..corridor, candidates: ["B"] }, 2) == [["B"]]
 }
