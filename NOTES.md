@@ -19,3 +19,21 @@
 4. Seconds gained at one light and lost waiting at the next are never claimed as savings.
 5. Equipping a junction never makes the bus later.
 6. No other choice of as many candidates saves more than the one that's recommended.
+
+## Other rules
+- A green of 30 s from offset 0 covers seconds 0 to 29. A bus that arrives in second 30 needs an
+  extension of 1 s. Crossing takes no time.
+- A green is held only if that gets the bus through, and only until it has crossed.
+- `plan` never recommends a junction that adds nothing. Between equal savings it takes the fewest
+  junctions, and then those that come first on the route.
+- `--equip` takes any signal on the route, even one that isn't a candidate.
+- Signal names have to differ, and are compared exactly. An unknown field is refused.
+- A delay may be listed twice, and its odds then add up. A delay with odds of 0 never happens, so it
+  doesn't count as the fastest or the slowest.
+- The median and "95% within" are the first second by which at least that share of journeys has
+  ended.
+- Figures are rounded to the nearest only as they're printed, so two printed means may differ from
+  the printed saving by 0.01 s. What's possible but rare prints as `<0.1%`, `>99.9%` or `<0.01 s`.
+- In `arrivals`, a point's rounded chances total exactly one too, so each may be off by up to one in
+  its last place.
+- A corridor is refused if its longest delays could add up to more than a 64-bit number holds.

@@ -2,3 +2,83 @@
 
 Carries a bus's exact arrival-time odds through a corridor of signals and stops, and finds where
 holding a green light would save the most.
+
+Build it with `stet release -o out/green-lights`, and then:
+
+    out/green-lights plan examples/caracas.json --junctions 3
+    out/green-lights forecast examples/caracas.json
+    out/green-lights forecast examples/caracas.json --equip "Calle 34" --equip "Calle 63"
+    out/green-lights arrivals examples/caracas.json --equip "Calle 34"
+
+- `plan` finds the candidates that shorten the mean journey most, and shows their forecast.
+- `forecast` shows the chance of stopping at each light and the journey times. With `--equip`, it
+  sets them beside today's, and shows what the extensions cost each cross street.
+- `arrivals` lists, as CSV, the chance of reaching each signal and the route's end in each second.
+  The exact chance is `ways` divided by `out_of`, and `chance` is that to nine places.
+
+The example's figures are made up. Its plan begins as below: the bus gains 25 s at the first two
+lights, but later ones take most of that back.
+
+    Best choice of up to 3 junctions  Junctions  Mean saving
+    Calle 34                                  1       6.24 s
+    Calle 32 + Calle 34                       2       6.83 s
+    Equipping more of the candidates, up to 3, saves nothing further.
+
+    Equipping Calle 32 + Calle 34 saves 6.83 s on the mean journey.
+
+    Signal    Stop chance  Equipped  Mean wait  Equipped
+    Calle 32        20.0%      0.0%     8.20 s    0.00 s
+    Calle 34        55.0%     20.0%    24.85 s    7.60 s
+    Calle 45        25.0%     80.0%     8.62 s   23.94 s
+
+The exit code is 1 for a mistake in the corridor or in a signal's name, and 2 for a wrong option or
+a file that can't be read.
+
+## The corridor
+A corridor is a JSON file, or `-` for standard input. Times are whole seconds, on one clock that
+all the signals share, such as seconds since midnight.
+
+```json
+{
+  "departure": 0,
+  "candidates": ["A"],
+  "route": [
+    {"type": "stop", "name": "Portal",
+     "delays": [{"seconds": 10, "odds": 1}, {"seconds": 17, "odds": 3}]},
+    {"type": "travel", "seconds": 15},
+    {"type": "signal", "name": "A", "cycle": 60, "offset": 0, "green": 30,
+     "cross_green": 24, "cross_min_green": 18, "max_extension": 10}
+  ]
+}
+```
+
+| Field | Meaning |
+|-|-|
+| `departure` | When the bus begins the first step of the route |
+| `candidates` | The signals that `plan` may choose from. It's the only field that may be left out |
+| `odds` | A whole number, relative to the stop's other delays: a percentage, or a count of buses |
+| `cycle`, `offset` | The bus's green begins at `offset`, and at every whole cycle before and after it |
+| `green`, `cross_green` | The bus's green and the cross street's. The rest of the cycle never changes |
+| `cross_min_green` | The least green that the cross street may be left |
+| `max_extension` | The longest that the bus's green may be held, if the cross street can spare it |
+
+`plan` tries every combination, so keep the list of candidates short. On four cores, choosing 5 of
+20 along 40 signals takes under a second. Choosing 6 of 30 along 60 signals takes 25 s and 2 GB.
+
+## What's proved
+- An extension never cuts the cross street below its minimum green, or passes `max_extension`.
+- The bus crosses only on green, and never waits at one. An equipped junction stops it only if no
+  allowed extension would let it through.
+- Arrival chances total exactly one at every junction and at the end. Each second's chance is the
+  one that following every combination of delays would give.
+- A saving is exactly the fall in the mean time to the end of the route, so seconds that a later
+  light takes back are no part of it.
+- Equipping more junctions never raises the mean journey, or the chance of missing any deadline.
+
+## What's only tested
+- That `plan`'s choice is the best. It's compared with trying every subset on a slow model. The
+  saving that's printed comes from the proved calculation, and not from the search.
+- The stop chances, mean waits, percentiles and cross-street figures that are worked out from the
+  arrival chances.
+- Reading the corridor, the commands, and rounding and printing the results. A signal plan that
+  doesn't fit its cycle, or is already below its minimum green, is refused as it's read.
