@@ -5,6 +5,7 @@ import server/scenarios { CommandResult, run_command }
 // and is green from 25 to 50 and from 85. So A's extension only brings the bus to a red light at B,
 // unless B is held too.
 const corridor_json: [u8] = embed "../examples/two-lights.json"
+const caracas_json: [u8] = embed "../examples/caracas.json"
 
 fn with_tool(scene: fn()) {
   scenarios.run(main, autostart: false, files: [("in.json", corridor_json)], scene)
@@ -94,6 +95,28 @@ test "plan finds two junctions that only help together" with scenarios {
       Signal  Green held  Cross green  At worst  Minimum
       A            75.0%         24 s      21 s     18 s
       B            75.0%         29 s      26 s     15 s
+      """)
+  })
+}
+
+test "plan gives each choice its own saving, and the forecast of the last" with scenarios {
+  with_tool(() => {
+    best = run_command("forecast - -e 'Calle 34' -e 'Calle 32'", input: caracas_json).stdout
+    expect best.starts_with("Equipping Calle 32 + Calle 34 saves 6.83 s on the mean journey.\n")
+    expect run_command("plan - --junctions 3", input: caracas_json) == printed("""
+      Best choice of up to 3 junctions  Junctions  Mean saving
+      Calle 34                                  1       6.24 s
+      Calle 32 + Calle 34                       2       6.83 s
+      Equipping more of the candidates, up to 3, saves nothing further.
+
+      {best.trim_end()}
+      """)
+    expect run_command("plan - --junctions 2", input: caracas_json) == printed("""
+      Best choice of up to 2 junctions  Junctions  Mean saving
+      Calle 34                                  1       6.24 s
+      Calle 32 + Calle 34                       2       6.83 s
+
+      {best.trim_end()}
       """)
   })
 }

@@ -107,6 +107,17 @@ pub fn chance(all: [Journey], happens: fn(Journey) -> Bool) -> Fraction {
   mean(all, journey => if happens(journey) { 1 } else { 0 })
 }
 
+// The first second by which at least this share of the journeys has ended.
+pub fn percentile(all: [Journey], percent: Int) -> Int {
+  needed = percent * all.sum(journey => journey.odds)
+  var second = all.map(journey => journey.now).min() else panic("there's a journey")
+  while 100 * all.sum(journey => if journey.now <= second { journey.odds } else { 0 }) < needed {
+    second += 1
+  }
+
+  second
+}
+
 // A signal that's green for the first `green` seconds from `offset` in each minute, and can hold
 // its green for 10 more.
 pub fn light(name: Name, offset: Int, green: Int) -> Step {
