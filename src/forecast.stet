@@ -128,18 +128,52 @@ pub proof fn mean_journey_is_exact(forecast: Forecast, route: [Step], equipped: 
 }
 
 pub fn Junction.stop_chance(self) -> Fraction {
+  claim @arrivals.has_mean(:stops_at(@signal, @is_equipped), result)
+
+  // It's a chance, and it's 0 only if no bus can be stopped here.
+  claim 0 <= result.numerator.value() <= result.denominator.value()
+  claim every second, _ in @arrivals.ways {
+    if @signal.stops(second, @is_equipped) { result.numerator.value() > 0 }
+  }
+
   @arrivals.chance(second => @crossing(second).wait > 0)
 }
 
-pub fn Junction.mean_wait(self) -> Fraction { @arrivals.mean(second => @crossing(second).wait) }
+pub fn Junction.mean_wait(self) -> Fraction {
+  claim @arrivals.has_mean(:wait_at(@signal, @is_equipped), result)
+
+  // The mean wait is never longer than one red light.
+  claim 0
+    <= result.numerator.value()
+    <= (@signal.cycle - @signal.green) * result.denominator.value()
+
+  spec red = @signal.cycle - @signal.green
+  spec entries = @arrivals.ways.entry_list()
+  spec wait = Measure.wait_at(@signal, @is_equipped)
+  prove every entry in entries { 0 <= wait.of(entry.key) <= red }
+  proof sum_le(
+    entries,
+    entry => entry.value.value() * wait.of(entry.key),
+    entry => entry.value.value() * red,
+  )
+  @arrivals.mean(second => @crossing(second).wait)
+}
 
 pub fn Junction.extension_chance(self) -> Fraction {
+  claim @arrivals.has_mean(:held_at(@signal, @is_equipped), result)
+
   @arrivals.chance(second => @crossing(second).extension > 0)
 }
 
 // The least green that this bus can leave the cross street.
 pub fn Junction.shortest_cross_green(self) -> Seconds {
-  claim result >= @signal.cross_min_green
+  claim @signal.cross_min_green <= result <= @signal.cross_green
+
+  // No bus takes more from the cross street than this says, and some bus takes that much.
+  spec taken = @signal.cross_green - result
+  claim every second, _ in @arrivals.ways { not @signal.holds_beyond(taken, second, @is_equipped) }
+  claim taken == 0
+    or any second, _ in @arrivals.ways { @signal.holds_beyond(taken - 1, second, @is_equipped) }
 
   var shortest = @signal.cross_green
   for second, _ in @arrivals.ways {

@@ -1,14 +1,17 @@
 // What the program's answers mean, for claims. It follows every combination of delays by itself,
 // with no merging of seconds, and is never run.
 import ./corridor { Delay, Step }
-import ./signal { Name }
+import ./signal { Name, Signal }
 
 // Something to measure about the second at which a journey ends.
 pub spec type Measure =
-  | count            // 1 for every journey
-  | ends_at(Int)     // 1 if it ends in this second
-  | ends_after(Int)  // 1 if it ends later than this second
-  | end_second       // the second itself
+  | count                                // 1 for every journey
+  | ends_at(Int)                         // 1 if it ends in this second
+  | ends_after(Int)                      // 1 if it ends later than this second
+  | end_second                           // the second itself
+  | stops_at(Signal, is_equipped: Bool)  // 1 if this light then stops the bus
+  | wait_at(Signal, is_equipped: Bool)   // how long the bus then stands there
+  | held_at(Signal, is_equipped: Bool)   // 1 if it then gets through only by an extension
 
 pub spec fn Measure.of(self, second: Int) -> Int {
   match self {
@@ -16,6 +19,9 @@ pub spec fn Measure.of(self, second: Int) -> Int {
     :ends_at(wanted) => if second == wanted { 1 } else { 0 }
     :ends_after(deadline) => if second > deadline { 1 } else { 0 }
     :end_second => second
+    :stops_at(light, is_equipped) => if light.stops(second, is_equipped) { 1 } else { 0 }
+    :wait_at(light, is_equipped) => light.leaving(second, is_equipped) - second
+    :held_at(light, is_equipped) => if light.holds_beyond(0, second, is_equipped) { 1 } else { 0 }
   }
 }
 

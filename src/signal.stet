@@ -44,6 +44,16 @@ pub spec fn Signal.leaving(self, arrival: Int, is_equipped: Bool) -> Int {
   @offset + ((arrival - @offset).floor_div(@cycle) + 1) * @cycle
 }
 
+// Whether a bus that arrives in this second has to wait.
+pub spec fn Signal.stops(self, arrival: Int, is_equipped: Bool) -> Bool {
+  @leaving(arrival, is_equipped) > arrival
+}
+
+// Whether it doesn't, but only because the green is held for more than `extension` seconds.
+pub spec fn Signal.holds_beyond(self, extension: Int, arrival: Int, is_equipped: Bool) -> Bool {
+  not @stops(arrival, is_equipped) and not @is_green(arrival, extension)
+}
+
 // The longest that the green can be held, once the junction is equipped.
 pub fn Signal.longest_extension(self) -> Seconds {
   claim @allows(result) and not @allows(result + 1)

@@ -164,6 +164,30 @@ proof fn one_second_grows(
   )
 }
 
+// Adds up `measure` over these seconds, each multiplied by its ways.
+pub spec fn Spread.sum_of(self, measure: Measure) -> Int {
+  @ways.entry_list().sum(entry => entry.value.value() * measure.of(entry.key))
+}
+
+pub spec fn Spread.has_mean(self, measure: Measure, mean: Fraction) -> Bool {
+  mean.numerator.value() == @sum_of(measure) and mean.denominator.value() == @out_of.value()
+}
+
+// A sum over exact arrivals is the sum over every journey that leads to them.
+pub proof fn exact_sum(
+  spread: Spread,
+  steps: [Step],
+  equipped: [Name],
+  departure: Int,
+  measure: Measure,
+) {
+  require spread.is_exact(steps, equipped, departure)
+
+  claim spread.sum_of(measure) == tally(steps, equipped, departure, measure)
+
+  prove onward(spread.ways.entry_list(), [], equipped, measure) == spread.sum_of(measure)
+}
+
 pub fn Spread.mean(self, measure: fn(Seconds) -> Int) -> Fraction {
   claim result.numerator.value()
     == @ways.entry_list().sum(entry => entry.value.value() * measure(entry.key))
