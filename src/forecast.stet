@@ -78,6 +78,8 @@ pub fn Forecast.mean_journey(self) -> Fraction { @end.mean(second => second - @d
 pub fn Forecast.journey_percentile(self, percent: Int) -> Seconds {
   require 0 <= percent <= 100
 
+  claim @end.is_percentile(@departure + result, percent)
+
   @end.percentile(percent) - @departure
 }
 

@@ -7,6 +7,7 @@ import ./signal { Name, Signal }
 pub spec type Measure =
   | count                                // 1 for every journey
   | ends_at(Int)                         // 1 if it ends in this second
+  | ends_by(Int)                         // 1 if it ends no later than this second
   | ends_after(Int)                      // 1 if it ends later than this second
   | end_second                           // the second itself
   | stops_at(Signal, is_equipped: Bool)  // 1 if this light then stops the bus
@@ -17,6 +18,7 @@ pub spec fn Measure.of(self, second: Int) -> Int {
   match self {
     :count => 1
     :ends_at(wanted) => if second == wanted { 1 } else { 0 }
+    :ends_by(deadline) => if second <= deadline { 1 } else { 0 }
     :ends_after(deadline) => if second > deadline { 1 } else { 0 }
     :end_second => second
     :stops_at(light, is_equipped) => if light.stops(second, is_equipped) { 1 } else { 0 }

@@ -203,19 +203,82 @@ pub fn Spread.chance(self, happens: fn(Seconds) -> Bool) -> Fraction {
 }
 
 // The seconds that can happen, earliest first.
-pub fn Spread.seconds(self) -> List<Seconds> { @ways.keys().sorted() }
+pub fn Spread.seconds(self) -> List<Seconds> {
+  claim every second in result { @ways.has(second) }
+  claim every second, _ in @ways { result.has(second) }
+  claim every later in 0..result.size {
+    every earlier in 0..later { result[earlier] < result[later] }
+  }
+
+  @ways.keys().sorted()
+}
+
+// Whether the bus has arrived by this second with at least this chance.
+pub spec fn Spread.has_arrived(self, second: Int, percent: Int) -> Bool {
+  100 * @sum_of(:ends_by(second)) >= percent * @out_of.value()
+}
+
+// Whether this is the first second that can happen for which that's so.
+pub spec fn Spread.is_percentile(self, second: Int, percent: Int) -> Bool {
+  (any possible, _ in @ways { possible == second })
+    and @has_arrived(second, percent)
+    and every earlier, _ in @ways {
+      if earlier < second { not @has_arrived(earlier, percent) }
+    }
+}
 
 // The first second by which the bus has arrived with at least this chance. For 0, it's the earliest
 // that can happen.
 pub fn Spread.percentile(self, percent: Int) -> Seconds {
   require 0 <= percent <= 100
 
+  claim @is_percentile(result, percent)
+
+  // No bus is earlier than the earliest, or later than the latest.
+  claim if percent == 0 {
+    every second, _ in @ways { result <= second }
+  }
+
+  claim if percent == 100 {
+    every second, _ in @ways { second <= result }
+  }
+
+  seconds = @seconds()
   needed = @out_of.mul_int(percent)
   var so_far = Integer.from_int(0)
-  for second in @seconds() {
+  for at, second in seconds {
+    invariant so_far.value() == if at == 0 { 0 } else { @sum_of(:ends_by(seconds[at - 1])) }
+    invariant every earlier in 0..at { not @has_arrived(seconds[earlier], percent) }
+    invariant at == 0 or percent > 0
+
+    proof next_second(self, if at == 0 { -1 } else { seconds[at - 1] }, second)
+    proof none_later(self, second)
     so_far = so_far.add(@ways[second])
     if so_far.mul_int(100).compare(needed) >= 0 { return second }
   }
 
   panic("the chances total one")
+}
+
+proof fn next_second(spread: Spread, previous: Int, second: Seconds) {
+  require previous < second, spread.ways.has(second)
+  require every other, _ in spread.ways { other <= previous or second <= other }
+  claim spread.sum_of(:ends_by(second))
+    == spread.sum_of(:ends_by(previous)) + spread.ways[second].value()
+  claim spread.sum_of(:ends_by(-1)) == 0
+
+  prove spread.ways[second].value()
+    == spread.ways.entry_list()
+      .sum(entry => if entry.key == second { entry.value.value() } else { 0 })
+}
+
+proof fn none_later(spread: Spread, second: Seconds) {
+  claim if spread.has_arrived(second, 100) {
+    every other, _ in spread.ways { other <= second }
+  }
+
+  prove total(spread.ways)
+    == spread.sum_of(:ends_by(second))
+      + spread.ways.entry_list()
+        .sum(entry => if entry.key > second { entry.value.value() } else { 0 })
 }
