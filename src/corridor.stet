@@ -58,6 +58,20 @@ pub fn Step.total_odds(self) -> Integer {
   total
 }
 
+// The names of the signals among these steps, in order.
+pub spec fn signals_in(steps: [Step]) -> [Name] {
+  steps.flat_map(step => if step is :signal(signal) { [signal.name] } else { [] })
+}
+
+pub spec fn has_distinct_signals(steps: [Step]) -> Bool {
+  signals_in(steps).all_distinct(name => name)
+}
+
+// Whether each name is a different signal on the route.
+pub spec fn Corridor.is_choice(self, names: [Name]) -> Bool {
+  names.all_distinct(name => name) and every name in names { signals_in(@route).has(name) }
+}
+
 pub type Problem =
   | not_utf8
   | malformed(json.Error, line: Int?)
@@ -81,6 +95,10 @@ pub fn Problem.message(self) -> Text {
 }
 
 pub fn read(source: [u8]) -> Corridor {
+  claim if succeeds {
+    has_distinct_signals(result.route) and result.is_choice(result.candidates)
+  }
+
   text = source.utf8() else fail Problem.not_utf8
   corridor = json.decode_strict<Corridor>(text) catch error {
     fail Problem.malformed(error, error.offset.map(at => scan.position(text, at).line))
@@ -92,8 +110,9 @@ pub fn read(source: [u8]) -> Corridor {
   corridor
 }
 
-// Fails unless each name is a different signal on the route.
 pub fn Corridor.check_choice(self, names: [Name]) {
+  claim succeeds == @is_choice(names)
+
   signals = Set.of(@signal_names())
   for name in names {
     if not signals.has(name) { fail Problem.unknown_signal(name) }
@@ -103,6 +122,8 @@ pub fn Corridor.check_choice(self, names: [Name]) {
 }
 
 pub fn Corridor.signal_names(self) -> List<Name> {
+  claim result == signals_in(@route)
+
   @route.filter_map(step => if step is :signal(signal) { signal.name } else { none })
 }
 
@@ -123,6 +144,8 @@ fn Step.longest_delay(self) -> Seconds {
 }
 
 fn first_repeat(names: [Name]) -> Name? {
+  claim (result is none) == names.all_distinct(name => name)
+
   var seen = Set<Name>()
   for name in names {
     if not seen.add(name) { return name }
