@@ -28,9 +28,11 @@ pub Corridor is Json
 // How long the step may take a bus that reaches it at `arrival`, with these signals equipped.
 pub fn Step.delays(self, arrival: Seconds, equipped: [Name]) -> List<Delay> {
   claim result.sum(delay => delay.odds) == @exact_total_odds()
-  claim every rest: List<Step>, measure: Measure {
-    tally_after(result, rest, equipped, arrival, measure)
-      == tally([self] + rest, equipped, arrival, measure)
+  claim every rest: List<Step>, whole: List<Name>, measure: Measure {
+    if @is_equipped(whole) == @is_equipped(equipped) {
+      tally_after(result, rest, whole, arrival, measure)
+        == tally([self] + rest, whole, arrival, measure)
+    }
   }
 
   match self {
@@ -59,8 +61,14 @@ pub fn Step.total_odds(self) -> Integer {
 }
 
 // The names of the signals among these steps, in order.
-pub spec fn signals_in(steps: [Step]) -> [Name] {
-  steps.flat_map(step => if step is :signal(signal) { [signal.name] } else { [] })
+pub spec fn signals_in(steps: [Step]) -> [Name] { steps.flat_map(step => step.signals()) }
+
+pub spec fn Step.signals(self) -> [Name] {
+  if self is :signal(signal) { [signal.name] } else { [] }
+}
+
+pub spec fn Step.is_equipped(self, equipped: [Name]) -> Bool {
+  self is :signal(signal) and equipped.has(signal.name)
 }
 
 pub spec fn has_distinct_signals(steps: [Step]) -> Bool {

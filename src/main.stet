@@ -34,6 +34,8 @@ fn load(file: cli.FileOrDash) -> Corridor {
 }
 
 fn plan_report(road: Corridor, budget: Count) -> Text {
+  proved require corridor.has_distinct_signals(road.route)
+
   if road.candidates.is_empty() { fail corridor.Problem.no_candidates }
 
   // The search only proposes. Each figure that's printed comes from a run of the whole route.

@@ -6,11 +6,15 @@
 // To make that quick, the route is cut between the two halves of the candidates. Each choice before
 // the cut is carried forward once, and each choice after it is worked backward once. Scoring a pair
 // of them then takes one pass over the seconds at the cut.
+part proofs/search
+
 import big { Integer }
 import parallel
-import ./corridor { Corridor, Step }
+import ./choices { agree_on, is_affordable, is_chosen_from, is_step_up, total_time }
+import ./corridor { Corridor, Delay, Step, has_distinct_signals }
+import ./journeys { tally, tally_after }
 import ./signal { Name, Seconds }
-import ./spread { Spread }
+import ./spread { Spread, onward }
 
 // A choice of the candidates before the cut, and when it brings the bus there.
 data Head { equipped: List<Name>, position: Spread }
@@ -25,26 +29,56 @@ data Scored { equipped: List<Name>, score: Integer }
 // Returns the best choice of each size up to `budget`, smallest first, and leaves out any that
 // saves no more than a smaller one. A tie goes to the junctions that come first on the route.
 pub fn best_choices(corridor: Corridor, budget: Size) -> List<List<Name>> {
-  most = min(budget, corridor.candidates.size)
-  cut = find_cut(corridor)
-  heads = carry_forward(corridor, cut, most)
-  tails = work_backward(corridor, cut, most, heads)
+  proved require has_distinct_signals(corridor.route)
 
-  var best = List<Scored?>.filled(most + 1, none)
-  for found in parallel.map(heads, head => best_with(head, tails, most)) {
-    for choice in found {
-      if choice is some(scored) { keep_if_best(edit best, scored) }
-    }
+  // Each choice is within the budget and saves some time.
+  claim every choice in result {
+    is_affordable(corridor, budget, choice)
+      and total_time(corridor, choice) < total_time(corridor, [])
   }
 
+  // Each has more junctions than the one before it, and saves more.
+  claim every at in 1..result.size { is_step_up(corridor, result[at - 1], result[at]) }
+
+  best = best_of_each_size(corridor, min(budget, corridor.candidates.size))
   var worthwhile = List<Scored>()
-  for choice in best {
+  for size, choice in best {
+    invariant every kept in worthwhile { kept.is_exact(corridor) and kept.equipped.size < size }
+    invariant if size > 0 { worthwhile.size > 0 and worthwhile[0].equipped == [] }
+    invariant every at in 1..worthwhile.size {
+      is_step_up(corridor, worthwhile[at - 1].equipped, worthwhile[at].equipped)
+        and worthwhile[at].score.value() < worthwhile[0].score.value()
+    }
+
     scored = choice else panic("there are enough candidates for a choice of each size")
     if improves(scored, worthwhile.last()) { worthwhile.push(scored) }
   }
 
   // The first is to equip nothing.
   worthwhile[1..].map(scored => scored.equipped)
+}
+
+fn best_of_each_size(corridor: Corridor, most: Size) -> List<Scored?> {
+  proved require has_distinct_signals(corridor.route)
+  claim result.size == most + 1 and are_exact(result, corridor)
+
+  cut = find_cut(corridor)
+  heads = carry_forward(corridor, cut, most)
+  tails = work_backward(corridor, cut, most, heads)
+
+  var best = List<Scored?>.filled(most + 1, none)
+  for at, found in parallel.map(heads, head => best_with(head, tails, most)) {
+    invariant are_exact(best, corridor)
+
+    proof pairs_are_exact(corridor, cut, heads[at], tails, found)
+    for choice in found {
+      invariant are_exact(best, corridor)
+
+      if choice is some(scored) { keep_if_best(edit best, scored) }
+    }
+  }
+
+  best
 }
 
 // The position on the route of the middle candidate.
@@ -61,48 +95,122 @@ fn candidate_at(step: Step, corridor: Corridor) -> Name? {
   if step is :signal(signal) and corridor.candidates.has(signal.name) { signal.name } else { none }
 }
 
-// Both this and `work_backward` list a choice that equips a junction ahead of one that skips it.
-// That order is what settles ties.
 fn carry_forward(corridor: Corridor, cut: Size, most: Size) -> List<Head> {
+  proved require has_distinct_signals(corridor.route)
+  claim every head in result { head.is_exact(corridor, cut, cut) }
+
   var heads: List<Head> = [Head { equipped: [], position: Spread.certain(corridor.departure) }]
-  for step in corridor.route[..cut] {
-    if candidate_at(step, corridor) is some(name) {
-      var branched = List<Head>()
-      for head in take heads {
-        if head.equipped.size < most {
-          branched.push(Head { ..head, equipped: head.equipped + [name] })
-        }
+  for at, step in corridor.route[..cut] {
+    invariant every head in heads { head.is_exact(corridor, at, at) }
 
-        branched.push(head)
-      }
-
-      heads = branched
+    spec undecided = heads
+    if candidate_at(step, corridor) is some(name) { heads = branch_heads(heads, name, most) }
+    prove every branch in heads { branch.is_exact(corridor, at + 1, at) } by {
+      head_decides(corridor, at, undecided, branch)
     }
 
-    heads.parallel_each((_, edit head) => head.position = head.position.after(step, head.equipped))
+    spec decided = heads
+    move_heads(edit heads, step)
+    prove every index, head in heads { head.is_exact(corridor, at + 1, at + 1) } by {
+      head_moves(corridor, at, decided[index], head)
+    }
   }
 
   heads
 }
 
+// Both this and `branch_tails` list a choice that equips a junction ahead of one that skips it.
+// That order is what settles ties.
+fn branch_heads(take heads: List<Head>, name: Name, most: Size) -> List<Head> {
+  claim every branch in result {
+    any head in old heads { branch.is_branch(head, [name]) }
+  }
+
+  var branched = List<Head>()
+  for head in take heads {
+    invariant every branch in branched {
+      any each in old heads { branch.is_branch(each, [name]) }
+    }
+
+    if head.equipped.size < most {
+      branched.push(Head { ..head, equipped: head.equipped + [name] })
+    }
+
+    branched.push(head)
+  }
+
+  branched
+}
+
+fn move_heads(edit heads: [Head], step: Step) {
+  claim every at, head in heads {
+    head.equipped == (old heads)[at].equipped
+      and head.position.follows((old heads)[at].position, step, head.equipped)
+  }
+
+  heads.parallel_each((_, edit head) => head.position = head.position.after(step, head.equipped))
+}
+
 fn work_backward(corridor: Corridor, cut: Size, most: Size, heads: [Head]) -> List<Tail> {
+  require cut <= corridor.route.size
+  proved require has_distinct_signals(corridor.route)
+  claim every tail in result {
+    tail.is_exact(corridor.route[cut..], corridor.candidates, 0, 0)
+  }
+
   steps = corridor.route[cut..]
   reachable = reachable_seconds(heads, steps, corridor.candidates)
   ends = Map.of(reachable[steps.size], second => (second, Integer.from_int(second)))
+  proof choices.signals_split(corridor.route, cut)
 
   var tails: List<Tail> = [Tail { equipped: [], ends }]
   for at, step in reverse steps {
-    if candidate_at(step, corridor) is some(name) {
-      var branched = tails.filter(tail => tail.equipped.size < most)
-      for edit tail in branched { tail.equipped.insert(0, copy name) }
-      branched.append(tails)
-      tails = branched
+    invariant every tail in tails { tail.is_exact(steps, corridor.candidates, at, at) }
+
+    spec undecided = tails
+    if candidate_at(step, corridor) is some(name) { tails = branch_tails(tails, name, most) }
+    prove every branch in tails { branch.is_exact(steps, corridor.candidates, at, at + 1) } by {
+      tail_decides(steps, corridor.candidates, at, undecided, branch)
     }
 
-    tails.parallel_each((_, edit tail) => tail.ends = ends_before(step, tail, reachable[at]))
+    spec decided = tails
+    move_tails(edit tails, step, reachable[at])
+    prove every index, tail in tails { tail.is_exact(steps, corridor.candidates, at, at) } by {
+      tail_moves(steps, corridor.candidates, at, decided[index], tail)
+    }
   }
 
   tails
+}
+
+fn branch_tails(take tails: List<Tail>, name: Name, most: Size) -> List<Tail> {
+  claim every branch in result {
+    any tail in old tails { branch.is_branch(tail, [name]) }
+  }
+
+  var branched = List<Tail>()
+  for tail in tails {
+    invariant every branch in branched {
+      any each in tails { branch.is_branch(each, [name]) }
+    }
+
+    if tail.equipped.size < most {
+      var branch = tail
+      branch.equipped.insert(0, copy name)
+      branched.push(branch)
+    }
+  }
+
+  branched.append(tails)
+  branched
+}
+
+fn move_tails(edit tails: [Tail], step: Step, seconds: [Seconds]) {
+  claim every at, tail in tails {
+    tail.equipped == (old tails)[at].equipped and leads_to(tail.ends, step, (old tails)[at])
+  }
+
+  tails.parallel_each((_, edit tail) => tail.ends = ends_before(step, tail, seconds))
 }
 
 // The seconds in which the bus may begin each step, and then end the last, whatever is equipped.
@@ -127,30 +235,55 @@ fn reachable_seconds(heads: [Head], steps: [Step], candidates: [Name]) -> List<L
 
 // Moves a tail's `ends` from just after `step` to just before it.
 fn ends_before(step: Step, tail: Tail, seconds: [Seconds]) -> Map<Seconds, Integer> {
-  Map.of(seconds, second => {
-    var sum = Integer.from_int(0)
-    for delay in step.delays(second, tail.equipped) {
-      if delay.odds > 0 {
-        sum = sum.add(tail.ends[second + delay.seconds].mul_int(delay.odds))
+  claim leads_to(result, step, tail)
+
+  Map.of(seconds, second => (second, end_after(step.delays(second, tail.equipped), second, tail)))
+}
+
+// The end for a bus that's held up from `second` by one of `delays`, and then reaches the tail.
+fn end_after(delays: [Delay], second: Seconds, tail: Tail) -> Integer {
+  claim every rest: List<Step> {
+    if are_ends(tail.ends, rest, tail.equipped) {
+      result.value() == tally_after(delays, rest, tail.equipped, second, :end_second)
+    }
+  }
+
+  var sum = Integer.from_int(0)
+  for at, delay in delays {
+    invariant every rest: List<Step> {
+      if are_ends(tail.ends, rest, tail.equipped) {
+        sum.value() == tally_after(delays[..at], rest, tail.equipped, second, :end_second)
       }
     }
 
-    (second, sum)
-  })
+    if delay.odds > 0 {
+      sum = sum.add(tail.ends[second + delay.seconds].mul_int(delay.odds))
+    }
+  }
+
+  sum
 }
 
 // The best choice of each size that begins with `head`.
 fn best_with(head: Head, tails: [Tail], most: Size) -> List<Scored?> {
+  claim are_pairs(result, head, tails)
+
   var best = List<Scored?>.filled(most + 1, none)
   for tail in tails {
-    if head.equipped.size + tail.equipped.size > most { continue }
+    invariant are_pairs(best, head, tails)
 
-    var score = Integer.from_int(0)
-    for second, ways in head.position.ways { score = score.add(ways.mul(tail.ends[second])) }
-    keep_if_best(edit best, Scored { equipped: copy head.equipped + tail.equipped, score })
+    if head.equipped.size + tail.equipped.size <= most { keep_if_best(edit best, pair(head, tail)) }
   }
 
   best
+}
+
+fn pair(head: Head, tail: Tail) -> Scored {
+  claim result.is_pair(head, tail)
+
+  var score = Integer.from_int(0)
+  for second, ways in head.position.ways { score = score.add(ways.mul(tail.ends[second])) }
+  Scored { equipped: copy head.equipped + tail.equipped, score }
 }
 
 fn keep_if_best(edit best_by_size: [Scored?], scored: Scored) {

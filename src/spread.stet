@@ -70,21 +70,30 @@ pub fn Spread.certain(second: Seconds) -> Spread {
   Spread { ways, out_of: Integer.from_int(1) }
 }
 
+// Whether this is `before`, one step on. Merging the journeys that meet in the same second changes
+// nothing that follows, whichever of the other signals are equipped.
+pub spec fn Spread.follows(self, before: Spread, step: Step, equipped: [Name]) -> Bool {
+  every rest: List<Step>, whole: List<Name>, measure: Measure {
+    if step.is_equipped(whole) == step.is_equipped(equipped) {
+      onward(@ways.entry_list(), rest, whole, measure)
+        == onward(before.ways.entry_list(), [step] + rest, whole, measure)
+    }
+  }
+}
+
 // When the bus finishes `step`, if this is when it begins it.
 pub fn Spread.after(self, step: Step, equipped: [Name]) -> Spread {
-  // Merging the journeys that meet in the same second changes nothing that follows.
-  claim every rest: List<Step>, measure: Measure {
-    onward(result.ways.entry_list(), rest, equipped, measure)
-      == onward(@ways.entry_list(), [step] + rest, equipped, measure)
-  }
+  claim result.follows(self, step, equipped)
 
   var next = Map<Seconds, Integer>()
   for at in 0..@ways.size {
     invariant total(next)
       == @ways.entry_list()[..at].sum(entry => entry.value.value()) * step.exact_total_odds()
-    invariant every rest: List<Step>, measure: Measure {
-      onward(next.entry_list(), rest, equipped, measure)
-        == onward(@ways.entry_list()[..at], [step] + rest, equipped, measure)
+    invariant every rest: List<Step>, whole: List<Name>, measure: Measure {
+      if step.is_equipped(whole) == step.is_equipped(equipped) {
+        onward(next.entry_list(), rest, whole, measure)
+          == onward(@ways.entry_list()[..at], [step] + rest, whole, measure)
+      }
     }
 
     second = @ways.key_at(at)

@@ -1,0 +1,89 @@
+// What makes one choice of junctions better than another, for claims. None of it is ever run.
+import ./corridor { Corridor, Step, has_distinct_signals, signals_in }
+import ./journeys { Measure, tally }
+import ./signal { Name }
+
+// The mean second at which the route ends, times the total odds, which no choice changes.
+pub spec fn total_time(corridor: Corridor, equipped: [Name]) -> Int {
+  tally(corridor.route, equipped, corridor.departure, :end_second)
+}
+
+// Whether the team could equip these.
+pub spec fn is_affordable(corridor: Corridor, budget: Int, equipped: [Name]) -> Bool {
+  equipped.size <= budget and every name in equipped { corridor.candidates.has(name) }
+}
+
+// Whether `larger` has more junctions than `smaller`, and saves more.
+pub spec fn is_step_up(corridor: Corridor, smaller: [Name], larger: [Name]) -> Bool {
+  smaller.size < larger.size and total_time(corridor, larger) < total_time(corridor, smaller)
+}
+
+// Whether each of these is a candidate, and a signal among `steps`.
+pub spec fn is_chosen_from(steps: [Step], candidates: [Name], equipped: [Name]) -> Bool {
+  every name in equipped { candidates.has(name) and signals_in(steps).has(name) }
+}
+
+// Whether two choices equip the same signals among `steps`.
+pub spec fn agree_on(steps: [Step], one: [Name], other: [Name]) -> Bool {
+  every name in signals_in(steps) { one.has(name) == other.has(name) }
+}
+
+// A choice matters only by which of the signals it equips, and not by their order in its list.
+pub proof fn same_journeys(
+  steps: [Step],
+  one: [Name],
+  other: [Name],
+  second: Int,
+  measure: Measure,
+) {
+  require agree_on(steps, one, other)
+  claim tally(steps, one, second, measure) == tally(steps, other, second, measure)
+  decreases steps.size
+
+  if steps.size == 0 { return }
+  rest = steps[1..]
+  signals_around(steps, 0)
+  prove agree_on(rest, one, other)
+  match steps[0] {
+    :travel(travel) => same_journeys(rest, one, other, second + travel.seconds, measure)
+    :stop(stop) => {
+      prove every delay in stop.delays {
+        tally(rest, one, second + delay.seconds, measure)
+          == tally(rest, other, second + delay.seconds, measure)
+      } by {
+        same_journeys(rest, one, other, second + delay.seconds, measure)
+      }
+    }
+    :signal(light) =>
+      same_journeys(rest, one, other, light.leaving(second, one.has(light.name)), measure)
+  }
+}
+
+// A cut leaves each signal on one side of it.
+pub proof fn signals_split(steps: [Step], cut: Int) {
+  require 0 <= cut <= steps.size
+  claim signals_in(steps) == signals_in(steps[..cut]) + signals_in(steps[cut..])
+  claim if has_distinct_signals(steps) {
+    has_distinct_signals(steps[cut..])
+      and every name in signals_in(steps[..cut]) { not signals_in(steps[cut..]).has(name) }
+  }
+
+  prove steps == steps[..cut] + steps[cut..]
+}
+
+// What one step adds to the signals on each side of it.
+pub proof fn signals_around(steps: [Step], at: Int) {
+  require 0 <= at < steps.size
+
+  claim signals_in(steps[..at + 1]) == signals_in(steps[..at]) + steps[at].signals()
+  claim signals_in(steps[at..]) == steps[at].signals() + signals_in(steps[at + 1..])
+  claim if has_distinct_signals(steps) and steps[at] is :signal(signal) {
+    not signals_in(steps[..at]).has(signal.name)
+      and not signals_in(steps[at + 1..]).has(signal.name)
+  }
+
+  signals_split(steps, at)
+  signals_split(steps, at + 1)
+  prove steps[..at + 1] == steps[..at] + [steps[at]]
+  prove steps[at..] == [steps[at]] + steps[at + 1..]
+}

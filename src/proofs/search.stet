@@ -1,0 +1,192 @@
+// Why the search's scores are exact, and why it misses no choice.
+part of search
+
+// The head has made its choice for the first `decided` steps, and the bus has taken the first `at`.
+// However the choice goes on, its position gives that choice's true total.
+spec fn Head.is_exact(self, corridor: Corridor, decided: Int, at: Int) -> Bool {
+  0 <= at <= decided <= corridor.route.size
+    and is_chosen_from(corridor.route[..decided], corridor.candidates, @equipped)
+    and every whole: List<Name> {
+      if agree_on(corridor.route[..decided], @equipped, whole) {
+        onward(@position.ways.entry_list(), corridor.route[at..], whole, :end_second)
+          == total_time(corridor, whole)
+      }
+    }
+}
+
+// The tail has made its choice from step `decided` on, and has true ends for a bus at step `at`.
+spec fn Tail.is_exact(self, steps: [Step], candidates: [Name], decided: Int, at: Int) -> Bool {
+  0 <= decided <= at <= steps.size
+    and is_chosen_from(steps[decided..], candidates, @equipped)
+    and are_ends(@ends, steps[at..], @equipped)
+}
+
+spec fn are_ends(ends: Map<Seconds, Integer>, steps: [Step], equipped: [Name]) -> Bool {
+  every second, end in ends { end.value() == tally(steps, equipped, second, :end_second) }
+}
+
+spec fn Scored.is_exact(self, corridor: Corridor) -> Bool {
+  is_chosen_from(corridor.route, corridor.candidates, @equipped)
+    and @score.value() == total_time(corridor, @equipped)
+}
+
+// The step's signal, if it has one that's a candidate.
+spec fn offered(step: Step, candidates: [Name]) -> [Name] {
+  if step.is_equipped(candidates) { step.signals() } else { [] }
+}
+
+spec fn Head.is_branch(self, head: Head, added: [Name]) -> Bool {
+  identical(@position, head.position)
+    and (@equipped == head.equipped or @equipped == head.equipped + added)
+}
+
+spec fn Tail.is_branch(self, tail: Tail, added: [Name]) -> Bool {
+  identical(@ends, tail.ends) and (@equipped == tail.equipped or @equipped == added + tail.equipped)
+}
+
+// If the tail's ends are true just after `step`, these are true just before it.
+spec fn leads_to(ends: Map<Seconds, Integer>, step: Step, tail: Tail) -> Bool {
+  every rest: List<Step> {
+    if are_ends(tail.ends, rest, tail.equipped) { are_ends(ends, [step] + rest, tail.equipped) }
+  }
+}
+
+// Equipping a signal, or not, changes nothing for a bus that hasn't reached it.
+proof fn head_decides(corridor: Corridor, at: Int, heads: [Head], branch: Head) {
+  require 0 <= at < corridor.route.size, has_distinct_signals(corridor.route)
+  require every head in heads { head.is_exact(corridor, at, at) }
+  require any head in heads {
+    branch.is_branch(head, offered(corridor.route[at], corridor.candidates))
+  }
+
+  claim branch.is_exact(corridor, at + 1, at)
+
+  head = heads.first_where(
+    each => branch.is_branch(each, offered(corridor.route[at], corridor.candidates))
+  ) else return
+  choices.signals_around(corridor.route, at)
+  prove every whole: List<Name> {
+    if agree_on(corridor.route[..at + 1], branch.equipped, whole) {
+      agree_on(corridor.route[..at], head.equipped, whole)
+    }
+  }
+}
+
+proof fn head_moves(corridor: Corridor, at: Int, head: Head, moved: Head) {
+  require 0 <= at < corridor.route.size, head.is_exact(corridor, at + 1, at)
+  require moved.equipped == head.equipped,
+    moved.position.follows(head.position, corridor.route[at], head.equipped)
+  claim moved.is_exact(corridor, at + 1, at + 1)
+
+  route = corridor.route
+  choices.signals_around(route, at)
+  prove route[at..] == [route[at]] + route[at + 1..]
+  prove every whole: List<Name> {
+    if agree_on(route[..at + 1], head.equipped, whole) {
+      route[at].is_equipped(whole) == route[at].is_equipped(head.equipped)
+    }
+  }
+}
+
+// Nor does it change anything for a bus that has passed it.
+proof fn tail_decides(steps: [Step], candidates: [Name], at: Int, tails: [Tail], branch: Tail) {
+  require 0 <= at < steps.size, has_distinct_signals(steps)
+  require every tail in tails { tail.is_exact(steps, candidates, at + 1, at + 1) }
+  require any tail in tails { branch.is_branch(tail, offered(steps[at], candidates)) }
+  claim branch.is_exact(steps, candidates, at, at + 1)
+
+  tail =
+    tails.first_where(each => branch.is_branch(each, offered(steps[at], candidates))) else return
+  rest = steps[at + 1..]
+  choices.signals_around(steps, at)
+  prove agree_on(rest, branch.equipped, tail.equipped)
+  prove every second, end in branch.ends {
+    end.value() == tally(rest, branch.equipped, second, :end_second)
+  } by {
+    choices.same_journeys(rest, branch.equipped, tail.equipped, second, :end_second)
+  }
+}
+
+proof fn tail_moves(steps: [Step], candidates: [Name], at: Int, tail: Tail, moved: Tail) {
+  require 0 <= at < steps.size <= Size.max_items(), tail.is_exact(steps, candidates, at, at + 1)
+  require moved.equipped == tail.equipped, leads_to(moved.ends, steps[at], tail)
+  claim moved.is_exact(steps, candidates, at, at)
+
+  prove steps[at..] == [steps[at]] + steps[at + 1..]
+}
+
+// What `best_with` adds up for a head and a tail.
+spec fn paired_total(head: Head, tail: Tail) -> Int {
+  head.position.ways.entry_list().sum(
+    entry => entry.value.value()
+      * (if tail.ends.get(entry.key) is some(end) { end.value() } else { 0 })
+  )
+}
+
+spec fn Scored.is_pair(self, head: Head, tail: Tail) -> Bool {
+  @equipped == head.equipped + tail.equipped
+    and @score.value() == paired_total(head, tail)
+    and every second, _ in head.position.ways { tail.ends.has(second) }
+}
+
+// One pass over the seconds at the cut gives what following the whole route would.
+proof fn pair_is_exact(corridor: Corridor, cut: Int, head: Head, tail: Tail, scored: Scored) {
+  require 0 <= cut <= corridor.route.size, has_distinct_signals(corridor.route)
+  require head.is_exact(corridor, cut, cut)
+  require tail.is_exact(corridor.route[cut..], corridor.candidates, 0, 0)
+  require scored.is_pair(head, tail)
+  claim scored.is_exact(corridor)
+
+  rest = corridor.route[cut..]
+  choices.signals_split(corridor.route, cut)
+  prove rest[0..] == rest
+  prove agree_on(corridor.route[..cut], head.equipped, scored.equipped)
+  prove agree_on(rest, tail.equipped, scored.equipped)
+  prove every second, end in tail.ends {
+    end.value() == tally(rest, scored.equipped, second, :end_second)
+  } by {
+    choices.same_journeys(rest, tail.equipped, scored.equipped, second, :end_second)
+  }
+
+  prove paired_total(head, tail)
+    == onward(head.position.ways.entry_list(), rest, scored.equipped, :end_second)
+}
+
+spec fn are_pairs(by_size: [Scored?], head: Head, tails: [Tail]) -> Bool {
+  every size, choice in by_size {
+    if choice is some(scored) {
+      scored.equipped.size == size and any tail in tails { scored.is_pair(head, tail) }
+    }
+  }
+}
+
+spec fn are_exact(by_size: [Scored?], corridor: Corridor) -> Bool {
+  every size, choice in by_size {
+    if choice is some(scored) { scored.equipped.size == size and scored.is_exact(corridor) }
+  }
+}
+
+proof fn pairs_are_exact(
+  corridor: Corridor,
+  cut: Int,
+  head: Head,
+  tails: [Tail],
+  found: [Scored?],
+) {
+  require 0 <= cut <= corridor.route.size, has_distinct_signals(corridor.route)
+  require head.is_exact(corridor, cut, cut), are_pairs(found, head, tails)
+  require every tail in tails {
+    tail.is_exact(corridor.route[cut..], corridor.candidates, 0, 0)
+  }
+
+  claim are_exact(found, corridor)
+
+  prove every choice in found {
+    if choice is some(scored) { scored.is_exact(corridor) }
+  } by {
+    if choice is some(scored)
+        and tails.first_where(each => scored.is_pair(head, each)) is some(tail) {
+      pair_is_exact(corridor, cut, head, tail, scored)
+    }
+  }
+}
