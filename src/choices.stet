@@ -18,6 +18,11 @@ pub spec fn is_step_up(corridor: Corridor, smaller: [Name], larger: [Name]) -> B
   smaller.size < larger.size and total_time(corridor, larger) < total_time(corridor, smaller)
 }
 
+// Whether `choice` has no more junctions than `rival`, and saves at least as much.
+pub spec fn matches(corridor: Corridor, choice: [Name], rival: [Name]) -> Bool {
+  choice.size <= rival.size and total_time(corridor, choice) <= total_time(corridor, rival)
+}
+
 // Whether each of these is a candidate, and a signal among `steps`.
 pub spec fn is_chosen_from(steps: [Step], candidates: [Name], equipped: [Name]) -> Bool {
   every name in equipped { candidates.has(name) and signals_in(steps).has(name) }
@@ -26,6 +31,28 @@ pub spec fn is_chosen_from(steps: [Step], candidates: [Name], equipped: [Name]) 
 // Whether two choices equip the same signals among `steps`.
 pub spec fn agree_on(steps: [Step], one: [Name], other: [Name]) -> Bool {
   every name in signals_in(steps) { one.has(name) == other.has(name) }
+}
+
+// The signals among `steps` that a choice equips, in the order of the route.
+pub spec fn picked(steps: [Step], equipped: [Name]) -> [Name] {
+  signals_in(steps).filter(name => equipped.has(name))
+}
+
+// Putting a choice in that order makes it no larger, and changes no journey.
+pub proof fn picked_is_as_good(corridor: Corridor, budget: Int, choice: [Name]) {
+  require has_distinct_signals(corridor.route), is_affordable(corridor, budget, choice)
+
+  claim is_affordable(
+    corridor,
+    min(choice.size, corridor.candidates.size),
+    picked(corridor.route, choice),
+  )
+  claim total_time(corridor, picked(corridor.route, choice)) == total_time(corridor, choice)
+
+  ordered = picked(corridor.route, choice)
+  pigeonhole(ordered, name => name, choice)
+  pigeonhole(ordered, name => name, corridor.candidates)
+  same_journeys(corridor.route, ordered, choice, corridor.departure, :end_second)
 }
 
 // A choice matters only by which of the signals it equips, and not by their order in its list.

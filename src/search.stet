@@ -10,7 +10,9 @@ part proofs/search
 
 import big { Integer }
 import parallel
-import ./choices { agree_on, is_affordable, is_chosen_from, is_step_up, total_time }
+import ./choices {
+  agree_on, is_affordable, is_chosen_from, is_step_up, matches, picked, total_time,
+}
 import ./corridor { Corridor, Delay, Step, has_distinct_signals }
 import ./journeys { tally, tally_after }
 import ./signal { Name, Seconds }
@@ -37,17 +39,49 @@ pub fn best_choices(corridor: Corridor, budget: Size) -> List<List<Name>> {
       and total_time(corridor, choice) < total_time(corridor, [])
   }
 
-  // Each has more junctions than the one before it, and saves more.
-  claim every at in 1..result.size { is_step_up(corridor, result[at - 1], result[at]) }
+  // Each has more junctions than those before it, and saves more.
+  claim every at, choice in result {
+    every earlier in 0..at { is_step_up(corridor, result[earlier], choice) }
+  }
 
-  best = best_of_each_size(corridor, min(budget, corridor.candidates.size))
+  // Whatever else the team could equip saves no time, or else one of these has no more junctions
+  // and saves at least as much.
+  claim every rival: List<Name> {
+    if is_affordable(corridor, budget, rival) {
+      matches(corridor, [], rival) or any choice in result { matches(corridor, choice, rival) }
+    }
+  }
+
+  // So nothing of a choice's size saves more than it does, and anything smaller saves less.
+  claim every choice in result {
+    every rival: List<Name> {
+      if is_affordable(corridor, choice.size, rival) {
+        matches(corridor, choice, rival) or is_step_up(corridor, rival, choice)
+      }
+    }
+  }
+
+  // And nothing within the budget saves more than the last, which is the one to recommend.
+  claim every rival: List<Name> {
+    if is_affordable(corridor, budget, rival) {
+      total_time(corridor, result.last() else []) <= total_time(corridor, rival)
+    }
+  }
+
+  best = best_of_each_size(corridor, budget)
   var worthwhile = List<Scored>()
   for size, choice in best {
     invariant every kept in worthwhile { kept.is_exact(corridor) and kept.equipped.size < size }
     invariant if size > 0 { worthwhile.size > 0 and worthwhile[0].equipped == [] }
-    invariant every at in 1..worthwhile.size {
-      is_step_up(corridor, worthwhile[at - 1].equipped, worthwhile[at].equipped)
-        and worthwhile[at].score.value() < worthwhile[0].score.value()
+    invariant every at, kept in worthwhile {
+      every earlier in 0..at {
+        is_step_up(corridor, worthwhile[earlier].equipped, kept.equipped)
+      }
+    }
+
+    invariant every earlier in 0..size {
+      best[earlier] is some(passed)
+        and any kept in worthwhile { matches(corridor, kept.equipped, passed.equipped) }
     }
 
     scored = choice else panic("there are enough candidates for a choice of each size")
@@ -58,24 +92,42 @@ pub fn best_choices(corridor: Corridor, budget: Size) -> List<List<Name>> {
   worthwhile[1..].map(scored => scored.equipped)
 }
 
-fn best_of_each_size(corridor: Corridor, most: Size) -> List<Scored?> {
+fn best_of_each_size(corridor: Corridor, budget: Size) -> List<Scored?> {
   proved require has_distinct_signals(corridor.route)
-  claim result.size == most + 1 and are_exact(result, corridor)
+  claim result.size <= budget + 1 and are_exact(result, corridor)
+  claim every rival: List<Name> {
+    if is_affordable(corridor, budget, rival) {
+      any choice in result {
+        choice is some(scored) and matches(corridor, scored.equipped, rival)
+      }
+    }
+  }
 
+  most = min(budget, corridor.candidates.size)
   cut = find_cut(corridor)
   heads = carry_forward(corridor, cut, most)
   tails = work_backward(corridor, cut, most, heads)
+  found = parallel.map(heads, head => best_with(head, tails, most))
+  prove every at, by_size in found { are_exact(by_size, corridor) } by {
+    pairs_are_exact(corridor, cut, heads[at], tails, by_size)
+  }
 
   var best = List<Scored?>.filled(most + 1, none)
-  for at, found in parallel.map(heads, head => best_with(head, tails, most)) {
+  for at, by_size in found {
     invariant are_exact(best, corridor)
+    invariant every head in heads[..at] { beats_pairs(best, head, tails, most) }
 
-    proof pairs_are_exact(corridor, cut, heads[at], tails, found)
-    for choice in found {
-      invariant are_exact(best, corridor)
+    keep_each_best(edit best, by_size)
+  }
 
-      if choice is some(scored) { keep_if_best(edit best, scored) }
+  prove every rival: List<Name> {
+    if is_affordable(corridor, budget, rival) {
+      any choice in best {
+        choice is some(scored) and matches(corridor, scored.equipped, rival)
+      }
     }
+  } by {
+    rival_was_tried(corridor, cut, most, heads, tails, best, rival)
   }
 
   best
@@ -96,12 +148,15 @@ fn candidate_at(step: Step, corridor: Corridor) -> Name? {
 }
 
 fn carry_forward(corridor: Corridor, cut: Size, most: Size) -> List<Head> {
+  require cut <= corridor.route.size
   proved require has_distinct_signals(corridor.route)
   claim every head in result { head.is_exact(corridor, cut, cut) }
+  claim has_every_head(result, corridor, corridor.route[..cut], most)
 
   var heads: List<Head> = [Head { equipped: [], position: Spread.certain(corridor.departure) }]
   for at, step in corridor.route[..cut] {
     invariant every head in heads { head.is_exact(corridor, at, at) }
+    invariant has_every_head(heads, corridor, corridor.route[..at], most)
 
     spec undecided = heads
     if candidate_at(step, corridor) is some(name) { heads = branch_heads(heads, name, most) }
@@ -109,6 +164,7 @@ fn carry_forward(corridor: Corridor, cut: Size, most: Size) -> List<Head> {
       head_decides(corridor, at, undecided, branch)
     }
 
+    proof no_head_is_missed(corridor, at, most, undecided, heads)
     spec decided = heads
     move_heads(edit heads, step)
     prove every index, head in heads { head.is_exact(corridor, at + 1, at + 1) } by {
@@ -126,8 +182,11 @@ fn branch_heads(take heads: List<Head>, name: Name, most: Size) -> List<Head> {
     any head in old heads { branch.is_branch(head, [name]) }
   }
 
+  claim has_head_branches(result, old heads, [name], most)
+
   var branched = List<Head>()
-  for head in take heads {
+  for at, head in take heads {
+    invariant has_head_branches(branched, (old heads)[..at], [name], most)
     invariant every branch in branched {
       any each in old heads { branch.is_branch(each, [name]) }
     }
@@ -158,6 +217,8 @@ fn work_backward(corridor: Corridor, cut: Size, most: Size, heads: [Head]) -> Li
     tail.is_exact(corridor.route[cut..], corridor.candidates, 0, 0)
   }
 
+  claim has_every_tail(result, corridor, corridor.route[cut..], most)
+
   steps = corridor.route[cut..]
   reachable = reachable_seconds(heads, steps, corridor.candidates)
   ends = Map.of(reachable[steps.size], second => (second, Integer.from_int(second)))
@@ -166,6 +227,7 @@ fn work_backward(corridor: Corridor, cut: Size, most: Size, heads: [Head]) -> Li
   var tails: List<Tail> = [Tail { equipped: [], ends }]
   for at, step in reverse steps {
     invariant every tail in tails { tail.is_exact(steps, corridor.candidates, at, at) }
+    invariant has_every_tail(tails, corridor, steps[at..], most)
 
     spec undecided = tails
     if candidate_at(step, corridor) is some(name) { tails = branch_tails(tails, name, most) }
@@ -173,6 +235,7 @@ fn work_backward(corridor: Corridor, cut: Size, most: Size, heads: [Head]) -> Li
       tail_decides(steps, corridor.candidates, at, undecided, branch)
     }
 
+    proof no_tail_is_missed(corridor, steps, at, most, undecided, tails)
     spec decided = tails
     move_tails(edit tails, step, reachable[at])
     prove every index, tail in tails { tail.is_exact(steps, corridor.candidates, at, at) } by {
@@ -188,8 +251,14 @@ fn branch_tails(take tails: List<Tail>, name: Name, most: Size) -> List<Tail> {
     any tail in old tails { branch.is_branch(tail, [name]) }
   }
 
+  claim has_tail_branches(result, old tails, [name], most)
+
   var branched = List<Tail>()
-  for tail in tails {
+  for at, tail in tails {
+    invariant every done in tails[..at] {
+      if done.equipped.size < most { has_tail(branched, [name] + done.equipped) }
+    }
+
     invariant every branch in branched {
       any each in tails { branch.is_branch(each, [name]) }
     }
@@ -266,11 +335,13 @@ fn end_after(delays: [Delay], second: Seconds, tail: Tail) -> Integer {
 
 // The best choice of each size that begins with `head`.
 fn best_with(head: Head, tails: [Tail], most: Size) -> List<Scored?> {
-  claim are_pairs(result, head, tails)
+  claim result.size == most + 1 and are_pairs(result, head, tails)
+  claim beats_pairs(result, head, tails, most)
 
   var best = List<Scored?>.filled(most + 1, none)
-  for tail in tails {
+  for at, tail in tails {
     invariant are_pairs(best, head, tails)
+    invariant beats_pairs(best, head, tails[..at], most)
 
     if head.equipped.size + tail.equipped.size <= most { keep_if_best(edit best, pair(head, tail)) }
   }
@@ -284,6 +355,32 @@ fn pair(head: Head, tail: Tail) -> Scored {
   var score = Integer.from_int(0)
   for second, ways in head.position.ways { score = score.add(ways.mul(tail.ends[second])) }
   Scored { equipped: copy head.equipped + tail.equipped, score }
+}
+
+fn keep_each_best(edit best_by_size: [Scored?], others: [Scored?]) {
+  proved require others.size == best_by_size.size
+  proved require every size, other in others {
+    if other is some(scored) { scored.equipped.size == size }
+  }
+
+  claim every size, best in best_by_size {
+    identical(best, better((old best_by_size)[size], others[size]))
+  }
+
+  for at, other in others {
+    invariant every size, best in best_by_size {
+      identical(
+        best,
+        if size < at {
+          better((old best_by_size)[size], others[size])
+        } else {
+          (old best_by_size)[size]
+        },
+      )
+    }
+
+    if other is some(scored) { keep_if_best(edit best_by_size, scored) }
+  }
 }
 
 fn keep_if_best(edit best_by_size: [Scored?], scored: Scored) {

@@ -115,7 +115,7 @@ proof fn tail_moves(steps: [Step], candidates: [Name], at: Int, tail: Tail, move
   prove steps[at..] == [steps[at]] + steps[at + 1..]
 }
 
-// What `best_with` adds up for a head and a tail.
+// What `pair` adds up for a head and a tail.
 spec fn paired_total(head: Head, tail: Tail) -> Int {
   head.position.ways.entry_list().sum(
     entry => entry.value.value()
@@ -123,33 +123,40 @@ spec fn paired_total(head: Head, tail: Tail) -> Int {
   )
 }
 
+// Whether the tail has an end for each second in which the head can reach the cut.
+spec fn meets(head: Head, tail: Tail) -> Bool {
+  every second, _ in head.position.ways { tail.ends.has(second) }
+}
+
 spec fn Scored.is_pair(self, head: Head, tail: Tail) -> Bool {
   @equipped == head.equipped + tail.equipped
     and @score.value() == paired_total(head, tail)
-    and every second, _ in head.position.ways { tail.ends.has(second) }
+    and meets(head, tail)
 }
 
 // One pass over the seconds at the cut gives what following the whole route would.
-proof fn pair_is_exact(corridor: Corridor, cut: Int, head: Head, tail: Tail, scored: Scored) {
+proof fn pair_is_exact(corridor: Corridor, cut: Int, head: Head, tail: Tail) {
   require 0 <= cut <= corridor.route.size, has_distinct_signals(corridor.route)
   require head.is_exact(corridor, cut, cut)
   require tail.is_exact(corridor.route[cut..], corridor.candidates, 0, 0)
-  require scored.is_pair(head, tail)
-  claim scored.is_exact(corridor)
+  require meets(head, tail), head.equipped.size + tail.equipped.size <= Size.max_items()
+  claim is_chosen_from(corridor.route, corridor.candidates, head.equipped + tail.equipped)
+  claim paired_total(head, tail) == total_time(corridor, head.equipped + tail.equipped)
 
+  whole = head.equipped + tail.equipped
   rest = corridor.route[cut..]
   choices.signals_split(corridor.route, cut)
   prove rest[0..] == rest
-  prove agree_on(corridor.route[..cut], head.equipped, scored.equipped)
-  prove agree_on(rest, tail.equipped, scored.equipped)
+  prove agree_on(corridor.route[..cut], head.equipped, whole)
+  prove agree_on(rest, tail.equipped, whole)
   prove every second, end in tail.ends {
-    end.value() == tally(rest, scored.equipped, second, :end_second)
+    end.value() == tally(rest, whole, second, :end_second)
   } by {
-    choices.same_journeys(rest, tail.equipped, scored.equipped, second, :end_second)
+    choices.same_journeys(rest, tail.equipped, whole, second, :end_second)
   }
 
   prove paired_total(head, tail)
-    == onward(head.position.ways.entry_list(), rest, scored.equipped, :end_second)
+    == onward(head.position.ways.entry_list(), rest, whole, :end_second)
 }
 
 spec fn are_pairs(by_size: [Scored?], head: Head, tails: [Tail]) -> Bool {
@@ -186,7 +193,162 @@ proof fn pairs_are_exact(
   } by {
     if choice is some(scored)
         and tails.first_where(each => scored.is_pair(head, each)) is some(tail) {
-      pair_is_exact(corridor, cut, head, tail, scored)
+      pair_is_exact(corridor, cut, head, tail)
     }
   }
+}
+
+spec fn has_head(heads: [Head], equipped: [Name]) -> Bool {
+  any head in heads { head.equipped == equipped }
+}
+
+spec fn has_tail(tails: [Tail], equipped: [Name]) -> Bool {
+  any tail in tails { tail.equipped == equipped }
+}
+
+// Whether there's a head for each way to equip up to `most` of the candidates among `steps`.
+spec fn has_every_head(heads: [Head], corridor: Corridor, steps: [Step], most: Int) -> Bool {
+  every rival: List<Name> {
+    if is_affordable(corridor, most, picked(steps, rival)) { has_head(heads, picked(steps, rival)) }
+  }
+}
+
+spec fn has_every_tail(tails: [Tail], corridor: Corridor, steps: [Step], most: Int) -> Bool {
+  every rival: List<Name> {
+    if is_affordable(corridor, most, picked(steps, rival)) { has_tail(tails, picked(steps, rival)) }
+  }
+}
+
+// Whether each head goes on without `added`, and also with it if there's room.
+spec fn has_head_branches(branched: [Head], heads: [Head], added: [Name], most: Int) -> Bool {
+  every head in heads {
+    has_head(branched, head.equipped)
+      and (head.equipped.size >= most or has_head(branched, head.equipped + added))
+  }
+}
+
+spec fn has_tail_branches(branched: [Tail], tails: [Tail], added: [Name], most: Int) -> Bool {
+  every tail in tails {
+    has_tail(branched, tail.equipped)
+      and (tail.equipped.size >= most or has_tail(branched, added + tail.equipped))
+  }
+}
+
+proof fn no_head_is_missed(
+  corridor: Corridor,
+  at: Int,
+  most: Int,
+  heads: [Head],
+  branched: [Head],
+) {
+  require 0 <= at < corridor.route.size, has_every_head(heads, corridor, corridor.route[..at], most)
+  require has_head_branches(branched, heads, offered(corridor.route[at], corridor.candidates), most)
+  claim has_every_head(branched, corridor, corridor.route[..at + 1], most)
+
+  route = corridor.route
+  prove every rival: List<Name> {
+    if is_affordable(corridor, most, picked(route[..at + 1], rival)) {
+      has_head(branched, picked(route[..at + 1], rival))
+    }
+  } by {
+    picked_around(route, at, rival)
+    prove is_affordable(corridor, most, picked(route[..at], rival))
+    prove has_head(heads, picked(route[..at], rival))
+  }
+}
+
+proof fn no_tail_is_missed(
+  corridor: Corridor,
+  steps: [Step],
+  at: Int,
+  most: Int,
+  tails: [Tail],
+  branched: [Tail],
+) {
+  require 0 <= at < steps.size, has_every_tail(tails, corridor, steps[at + 1..], most)
+  require has_tail_branches(branched, tails, offered(steps[at], corridor.candidates), most)
+  claim has_every_tail(branched, corridor, steps[at..], most)
+
+  prove every rival: List<Name> {
+    if is_affordable(corridor, most, picked(steps[at..], rival)) {
+      has_tail(branched, picked(steps[at..], rival))
+    }
+  } by {
+    picked_around(steps, at, rival)
+    prove is_affordable(corridor, most, picked(steps[at + 1..], rival))
+    prove has_tail(tails, picked(steps[at + 1..], rival))
+  }
+}
+
+proof fn picked_around(steps: [Step], at: Int, rival: [Name]) {
+  require 0 <= at < steps.size
+  claim picked(steps[..at + 1], rival) == picked(steps[..at], rival) + offered(steps[at], rival)
+  claim picked(steps[at..], rival) == offered(steps[at], rival) + picked(steps[at + 1..], rival)
+
+  choices.signals_around(steps, at)
+}
+
+// Whether no pair of `head` and one of `tails` scores better than the choice of its size.
+spec fn beats_pairs(by_size: [Scored?], head: Head, tails: [Tail], most: Int) -> Bool {
+  every tail in tails {
+    if head.equipped.size + tail.equipped.size <= most { beats_pair(by_size, head, tail) }
+  }
+}
+
+spec fn beats_pair(by_size: [Scored?], head: Head, tail: Tail) -> Bool {
+  size = head.equipped.size + tail.equipped.size
+  meets(head, tail)
+    and size < by_size.size
+    and by_size[size] is some(best)
+    and best.score.value() <= paired_total(head, tail)
+}
+
+// The one with the lower score, or `first` if they tie.
+spec fn better(first: Scored?, second: Scored?) -> Scored? {
+  one = first else return second
+  other = second else return first
+  if other.score.value() < one.score.value() { second } else { first }
+}
+
+// Any choice is one of the heads and one of the tails, so the best of its size is no worse.
+proof fn rival_was_tried(
+  corridor: Corridor,
+  cut: Int,
+  most: Int,
+  heads: [Head],
+  tails: [Tail],
+  best: [Scored?],
+  rival: List<Name>,
+) {
+  require 0 <= cut <= corridor.route.size, has_distinct_signals(corridor.route)
+  require is_affordable(corridor, Size.max_items(), rival),
+    most >= min(rival.size, corridor.candidates.size)
+  require are_exact(best, corridor)
+  require has_every_head(heads, corridor, corridor.route[..cut], most)
+  require has_every_tail(tails, corridor, corridor.route[cut..], most)
+  require every head in heads {
+    head.is_exact(corridor, cut, cut) and beats_pairs(best, head, tails, most)
+  }
+
+  require every tail in tails {
+    tail.is_exact(corridor.route[cut..], corridor.candidates, 0, 0)
+  }
+
+  claim any choice in best {
+    choice is some(scored) and matches(corridor, scored.equipped, rival)
+  }
+
+  front = picked(corridor.route[..cut], rival)
+  back = picked(corridor.route[cut..], rival)
+  choices.signals_split(corridor.route, cut)
+  prove picked(corridor.route, rival) == front + back
+  choices.picked_is_as_good(corridor, rival.size, rival)
+  prove is_affordable(corridor, most, front) and is_affordable(corridor, most, back)
+  prove has_head(heads, front) and has_tail(tails, back)
+
+  head = heads.first_where(each => each.equipped == front) else return
+  tail = tails.first_where(each => each.equipped == back) else return
+  prove beats_pair(best, head, tail)
+  pair_is_exact(corridor, cut, head, tail)
+  prove best[front.size + back.size] is some(scored) and matches(corridor, scored.equipped, rival)
 }
