@@ -25,6 +25,9 @@ pub fn Fraction.in_lowest_terms(self) -> Fraction {
 
 // The nearest whole number of units, where `per_one` units make 1.
 pub fn Fraction.in_units(self, per_one: Int) -> Integer {
+  claim 2 * (result.value() * @denominator.value() - @numerator.value() * per_one).abs()
+    <= @denominator.value()
+
   divide(@numerator.mul_int(per_one), @denominator)
 }
 
