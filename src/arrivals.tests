@@ -1,3 +1,4 @@
+import ./corridor { Corridor }
 import ./forecast
 import ./model { Blocks, Small }
 
@@ -19,6 +20,14 @@ test "the printed chances total exactly one at every point" (departure: Small, b
       expect error.abs() < out_of
     }
   }
+}
+
+test "a signal's name can't add a row or a column, or run in a spreadsheet" {
+  corridor = Corridor { departure: 5, route: [model.light("=A,\"B\"\n\u{1b}", 0, 30)] }
+  expect as_csv(forecast.run(corridor, [])).lines()[1..] == [
+    `"signal","'=A,""B""` + "\u{fffd}\u{fffd}" + `","5","1.000000000","1","1"`,
+    "end,,5,1.000000000,1,1",
+  ]
 }
 
 fn number(cell: Str) -> Int { cell.to_int() else panic("{cell} is a number") }

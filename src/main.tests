@@ -1,5 +1,8 @@
 // These tests run the real main on a simulated machine.
+import json
 import server/scenarios { CommandResult, run_command }
+import ./corridor { Step }
+import ./model { Blocks, Small, light }
 
 // The bus reaches A at second 25 (1 in 4) or 32 (3 in 4), and A is green until 30. B is 20 s on,
 // and is green from 25 to 50 and from 85. So A's extension only brings the bus to a red light at B,
@@ -119,6 +122,57 @@ test "plan gives each choice its own saving, and the forecast of the last" with 
       {best.trim_end()}
       """)
   })
+}
+
+test "plan uses all of its budget and no more, and only on candidates" with scenarios {
+  // The bus reaches each light just after it turns red, unless it has waited at an earlier one. So
+  // it waits once, at the first that isn't equipped, and each has a shorter red than the last.
+  route: List<Step> = [
+    light("A", 30, 10),
+    light("B", 20, 20),
+    light("C", 10, 30),
+    light("D", 0, 40),
+  ]
+  input = json.encode(Corridor { departure: 40, route, candidates: ["C", "B", "A"] })
+  with_tool(() => {
+    expect run_command("plan - -n 4", input: input).stdout.lines()[..5] == [
+      "Best choice of up to 4 junctions  Junctions  Mean saving",
+      "A                                         1      10.00 s",
+      "A + B                                     2      20.00 s",
+      "A + B + C                                 3      30.00 s",
+      "Equipping more of the candidates, up to 4, saves nothing further.",
+    ]
+    expect run_command("plan - -n 2", input: input).stdout.lines()[4]
+      == "Equipping A + B saves 20.00 s on the mean journey."
+
+    // A forecast isn't limited to the candidates.
+    expect run_command("forecast - -e A -e B -e C -e D", input: input).stdout.lines()[0]
+      == "Equipping A + B + C + D saves 50.00 s on the mean journey."
+  })
+}
+
+test "a plan is the same at the very end of the clock" (departure: Small, blocks: Blocks) {
+  var early = model.corridor_of(departure, blocks)
+  early.route.push(light("Last", 0, 30))
+  early.candidates = early.signal_names()
+
+  // This is the latest start that isn't refused.
+  longest = 30 + blocks.sum(block => {
+    max(block.delays[0], block.delays[1])
+      + block.travel
+      + block.cross_min_green
+      + block.cross_spare
+      + block.clearance
+  })
+
+  var late = Corridor { ..early, departure: Int.max_value() - longest }
+  for edit step in late.route {
+    if edit step is :signal(signal) { signal.offset += (late.departure - departure) % signal.cycle }
+  }
+
+  expect plan_report(corridor.read(json.encode(late)), 3) == plan_report(early, 3)
+  late.departure += 1
+  expect corridor.read(json.encode(late)) fails :too_long
 }
 
 test "plan says when equipment would be wasted" with scenarios {

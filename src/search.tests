@@ -1,3 +1,4 @@
+import random
 import ./model { Blocks, Small, light, road }
 
 // Every subset, with those that have an earlier name ahead of those that don't.
@@ -36,6 +37,17 @@ test "the search agrees with trying every subset" (
   expected = plain_best_choices(corridor, budget + 1)
   corridor.candidates.reverse()
   expect best_choices(corridor, budget + 1) == expected
+}
+
+test "it agrees whatever the order of the stops, roads and signals" (
+  departure: Small,
+  blocks: Blocks,
+  seed: u64,
+) {
+  var corridor = model.corridor_of(departure, blocks), rng = random.new(seed)
+  rng.shuffle(edit corridor.route)
+  corridor.candidates = corridor.signal_names()
+  expect best_choices(corridor, blocks.size) == plain_best_choices(corridor, blocks.size)
 }
 
 test "two junctions that save nothing alone are found together" {
