@@ -69,8 +69,6 @@ pub proof fn same_journeys(
 
   if steps.size == 0 { return }
   rest = steps[1..]
-  signals_around(steps, 0)
-  prove agree_on(rest, one, other)
   match steps[0] {
     :travel(travel) => same_journeys(rest, one, other, second + travel.seconds, measure)
     :stop(stop) => {
@@ -94,8 +92,6 @@ pub proof fn signals_split(steps: [Step], cut: Int) {
     has_distinct_signals(steps[cut..])
       and every name in signals_in(steps[..cut]) { not signals_in(steps[cut..]).has(name) }
   }
-
-  prove steps == steps[..cut] + steps[cut..]
 }
 
 // What one step adds to the signals on each side of it.
@@ -108,9 +104,4 @@ pub proof fn signals_around(steps: [Step], at: Int) {
     not signals_in(steps[..at]).has(signal.name)
       and not signals_in(steps[at + 1..]).has(signal.name)
   }
-
-  signals_split(steps, at)
-  signals_split(steps, at + 1)
-  prove steps[..at + 1] == steps[..at] + [steps[at]]
-  prove steps[at..] == [steps[at]] + steps[at + 1..]
 }

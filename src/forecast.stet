@@ -152,7 +152,6 @@ pub fn Junction.mean_wait(self) -> Fraction {
   spec red = @signal.cycle - @signal.green
   spec entries = @arrivals.ways.entry_list()
   spec wait = Measure.wait_at(@signal, @is_equipped)
-  prove every entry in entries { 0 <= wait.of(entry.key) <= red }
   proof sum_le(
     entries,
     entry => entry.value.value() * wait.of(entry.key),

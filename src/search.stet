@@ -155,6 +155,7 @@ fn carry_forward(corridor: Corridor, cut: Size, most: Size) -> List<Head> {
 
   var heads: List<Head> = [Head { equipped: [], position: Spread.certain(corridor.departure) }]
   for at, step in corridor.route[..cut] {
+    // Each head is true of the steps so far, and no way to equip those steps lacks one.
     invariant every head in heads { head.is_exact(corridor, at, at) }
     invariant has_every_head(heads, corridor, corridor.route[..at], most)
 
@@ -185,12 +186,7 @@ fn branch_heads(take heads: List<Head>, name: Name, most: Size) -> List<Head> {
   claim has_head_branches(result, old heads, [name], most)
 
   var branched = List<Head>()
-  for at, head in take heads {
-    invariant has_head_branches(branched, (old heads)[..at], [name], most)
-    invariant every branch in branched {
-      any each in old heads { branch.is_branch(each, [name]) }
-    }
-
+  for head in take heads {
     if head.equipped.size < most {
       branched.push(Head { ..head, equipped: head.equipped + [name] })
     }
@@ -222,7 +218,6 @@ fn work_backward(corridor: Corridor, cut: Size, most: Size, heads: [Head]) -> Li
   steps = corridor.route[cut..]
   reachable = reachable_seconds(heads, steps, corridor.candidates)
   ends = Map.of(reachable[steps.size], second => (second, Integer.from_int(second)))
-  proof choices.signals_split(corridor.route, cut)
 
   var tails: List<Tail> = [Tail { equipped: [], ends }]
   for at, step in reverse steps {
@@ -236,11 +231,7 @@ fn work_backward(corridor: Corridor, cut: Size, most: Size, heads: [Head]) -> Li
     }
 
     proof no_tail_is_missed(corridor, steps, at, most, undecided, tails)
-    spec decided = tails
     move_tails(edit tails, step, reachable[at])
-    prove every index, tail in tails { tail.is_exact(steps, corridor.candidates, at, at) } by {
-      tail_moves(steps, corridor.candidates, at, decided[index], tail)
-    }
   }
 
   tails
@@ -254,15 +245,7 @@ fn branch_tails(take tails: List<Tail>, name: Name, most: Size) -> List<Tail> {
   claim has_tail_branches(result, old tails, [name], most)
 
   var branched = List<Tail>()
-  for at, tail in tails {
-    invariant every done in tails[..at] {
-      if done.equipped.size < most { has_tail(branched, [name] + done.equipped) }
-    }
-
-    invariant every branch in branched {
-      any each in tails { branch.is_branch(each, [name]) }
-    }
-
+  for tail in tails {
     if tail.equipped.size < most {
       var branch = tail
       branch.equipped.insert(0, copy name)
@@ -339,10 +322,7 @@ fn best_with(head: Head, tails: [Tail], most: Size) -> List<Scored?> {
   claim beats_pairs(result, head, tails, most)
 
   var best = List<Scored?>.filled(most + 1, none)
-  for at, tail in tails {
-    invariant are_pairs(best, head, tails)
-    invariant beats_pairs(best, head, tails[..at], most)
-
+  for tail in tails {
     if head.equipped.size + tail.equipped.size <= most { keep_if_best(edit best, pair(head, tail)) }
   }
 

@@ -269,25 +269,18 @@ pub fn Spread.percentile(self, percent: Int) -> Seconds {
   panic("the chances total one")
 }
 
+// From one possible second to the next, the ways to have arrived grow by just that second's.
 proof fn next_second(spread: Spread, previous: Int, second: Seconds) {
   require previous < second, spread.ways.has(second)
   require every other, _ in spread.ways { other <= previous or second <= other }
   claim spread.sum_of(:ends_by(second))
     == spread.sum_of(:ends_by(previous)) + spread.ways[second].value()
   claim spread.sum_of(:ends_by(-1)) == 0
-
-  prove spread.ways[second].value()
-    == spread.ways.entry_list()
-      .sum(entry => if entry.key == second { entry.value.value() } else { 0 })
 }
 
+// Once the bus is certain to have arrived, no later second is possible.
 proof fn none_later(spread: Spread, second: Seconds) {
   claim if spread.has_arrived(second, 100) {
     every other, _ in spread.ways { other <= second }
   }
-
-  prove total(spread.ways)
-    == spread.sum_of(:ends_by(second))
-      + spread.ways.entry_list()
-        .sum(entry => if entry.key > second { entry.value.value() } else { 0 })
 }

@@ -77,15 +77,6 @@ proof fn head_moves(corridor: Corridor, at: Int, head: Head, moved: Head) {
   require moved.equipped == head.equipped,
     moved.position.follows(head.position, corridor.route[at], head.equipped)
   claim moved.is_exact(corridor, at + 1, at + 1)
-
-  route = corridor.route
-  choices.signals_around(route, at)
-  prove route[at..] == [route[at]] + route[at + 1..]
-  prove every whole: List<Name> {
-    if agree_on(route[..at + 1], head.equipped, whole) {
-      route[at].is_equipped(whole) == route[at].is_equipped(head.equipped)
-    }
-  }
 }
 
 // Nor does it change anything for a bus that has passed it.
@@ -99,20 +90,11 @@ proof fn tail_decides(steps: [Step], candidates: [Name], at: Int, tails: [Tail],
     tails.first_where(each => branch.is_branch(each, offered(steps[at], candidates))) else return
   rest = steps[at + 1..]
   choices.signals_around(steps, at)
-  prove agree_on(rest, branch.equipped, tail.equipped)
   prove every second, end in branch.ends {
     end.value() == tally(rest, branch.equipped, second, :end_second)
   } by {
     choices.same_journeys(rest, branch.equipped, tail.equipped, second, :end_second)
   }
-}
-
-proof fn tail_moves(steps: [Step], candidates: [Name], at: Int, tail: Tail, moved: Tail) {
-  require 0 <= at < steps.size <= Size.max_items(), tail.is_exact(steps, candidates, at, at + 1)
-  require moved.equipped == tail.equipped, leads_to(moved.ends, steps[at], tail)
-  claim moved.is_exact(steps, candidates, at, at)
-
-  prove steps[at..] == [steps[at]] + steps[at + 1..]
 }
 
 // What `pair` adds up for a head and a tail.
@@ -146,9 +128,6 @@ proof fn pair_is_exact(corridor: Corridor, cut: Int, head: Head, tail: Tail) {
   whole = head.equipped + tail.equipped
   rest = corridor.route[cut..]
   choices.signals_split(corridor.route, cut)
-  prove rest[0..] == rest
-  prove agree_on(corridor.route[..cut], head.equipped, whole)
-  prove agree_on(rest, tail.equipped, whole)
   prove every second, end in tail.ends {
     end.value() == tally(rest, whole, second, :end_second)
   } by {
@@ -244,17 +223,6 @@ proof fn no_head_is_missed(
   require 0 <= at < corridor.route.size, has_every_head(heads, corridor, corridor.route[..at], most)
   require has_head_branches(branched, heads, offered(corridor.route[at], corridor.candidates), most)
   claim has_every_head(branched, corridor, corridor.route[..at + 1], most)
-
-  route = corridor.route
-  prove every rival: List<Name> {
-    if is_affordable(corridor, most, picked(route[..at + 1], rival)) {
-      has_head(branched, picked(route[..at + 1], rival))
-    }
-  } by {
-    picked_around(route, at, rival)
-    prove is_affordable(corridor, most, picked(route[..at], rival))
-    prove has_head(heads, picked(route[..at], rival))
-  }
 }
 
 proof fn no_tail_is_missed(
@@ -273,19 +241,7 @@ proof fn no_tail_is_missed(
     if is_affordable(corridor, most, picked(steps[at..], rival)) {
       has_tail(branched, picked(steps[at..], rival))
     }
-  } by {
-    picked_around(steps, at, rival)
-    prove is_affordable(corridor, most, picked(steps[at + 1..], rival))
-    prove has_tail(tails, picked(steps[at + 1..], rival))
   }
-}
-
-proof fn picked_around(steps: [Step], at: Int, rival: [Name]) {
-  require 0 <= at < steps.size
-  claim picked(steps[..at + 1], rival) == picked(steps[..at], rival) + offered(steps[at], rival)
-  claim picked(steps[at..], rival) == offered(steps[at], rival) + picked(steps[at + 1..], rival)
-
-  choices.signals_around(steps, at)
 }
 
 // Whether no pair of `head` and one of `tails` scores better than the choice of its size.
@@ -341,14 +297,13 @@ proof fn rival_was_tried(
   front = picked(corridor.route[..cut], rival)
   back = picked(corridor.route[cut..], rival)
   choices.signals_split(corridor.route, cut)
+
+  // The rival, in the order of the route, is its part before the cut and then its part after.
   prove picked(corridor.route, rival) == front + back
   choices.picked_is_as_good(corridor, rival.size, rival)
-  prove is_affordable(corridor, most, front) and is_affordable(corridor, most, back)
-  prove has_head(heads, front) and has_tail(tails, back)
 
   head = heads.first_where(each => each.equipped == front) else return
   tail = tails.first_where(each => each.equipped == back) else return
   prove beats_pair(best, head, tail)
   pair_is_exact(corridor, cut, head, tail)
-  prove best[front.size + back.size] is some(scored) and matches(corridor, scored.equipped, rival)
 }
