@@ -36,4 +36,6 @@
   the printed saving by 0.01 s. What's possible but rare prints as `<0.1%`, `>99.9%` or `<0.01 s`.
 - In `arrivals`, a point's rounded chances total exactly one too, so each may be off by up to one in
   its last place.
+- A control character in a name prints as U+FFFD in a report. In `arrivals`, a name that a
+  spreadsheet would take for a formula also gets a `'` in front.
 - A corridor is refused if its longest delays could add up to more than a 64-bit number holds.

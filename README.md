@@ -74,11 +74,34 @@ all the signals share, such as seconds since midnight.
 - A saving is exactly the fall in the mean time to the end of the route, so seconds that a later
   light takes back are no part of it.
 - Equipping more junctions never raises the mean journey, or the chance of missing any deadline.
+- No choice of candidates within the budget saves more than the one that the search recommends, and
+  every choice of fewer junctions saves less. Each smaller choice that it lists is the best of its
+  size too. If it lists none, no choice within the budget saves anything.
+- Each light's stop chance, mean wait and chance of a held green are exactly those that following
+  every combination of delays would give.
+- A cross street's green "at worst" is exact: no bus leaves it less, and some bus leaves it that.
+- A percentile is the first possible journey time by which that share of journeys has ended. No
+  journey is faster than the 0th, or slower than the 100th.
+- A corridor is accepted only if its signals' names differ, and each candidate is a different one of
+  them. A list of signals to equip is accepted just when each is a different signal on the route.
+
+The proofs start from the corridor as it was read, and stop at exact numbers and lists of names,
+before they're turned into text. They're about the model in src/journeys.stet and src/signal.stet,
+whose assumptions are at the top of NOTES.md. They cover the runs that finish: they don't rule out a
+crash, or limit time or memory.
 
 ## What's only tested
-- That `plan`'s choice is the best. It's compared with trying every subset on a slow model. The
-  saving that's printed comes from the proved calculation, and not from the search.
-- The stop chances, mean waits, percentiles and cross-street figures that are worked out from the
-  arrival chances.
-- Reading the corridor, the commands, and rounding and printing the results. A signal plan that
-  doesn't fit its cycle, or is already below its minimum green, is refused as it's read.
+- That the commands pass on the right budget and signals, and that each name and figure is printed
+  in its own row and column, such as the 95th percentile beside "95% within". Forecast reports are
+  compared with a slow model on generated corridors, and `plan`'s table of choices with examples.
+- That a tie between choices of the same size goes to the junctions that come first on the route.
+- The printed decimals, and that the rounded chances in `arrivals` total one. Only the step that
+  rounds a fraction to the nearest unit is proved.
+- Reading the JSON, accepting a valid corridor, and the messages and exit codes.
+- That an accepted corridor gets an answer and not a crash, even at the very end of the clock.
+
+## What's checked as it runs
+- A signal plan that doesn't fit its cycle, or is already below its minimum green, is refused as
+  it's read. So is a stop with no possible delay.
+- If a sum of seconds overflowed, or the search lacked a second or a size of choice that it needs,
+  the program would stop, and print no answer.

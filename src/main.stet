@@ -38,7 +38,7 @@ fn plan_report(road: Corridor, budget: Count) -> Text {
 
   if road.candidates.is_empty() { fail corridor.Problem.no_candidates }
 
-  // The search only proposes. Each figure that's printed comes from a run of the whole route.
+  // The search gives only names. Each figure that's printed comes from a run of the whole route.
   choices = search.best_choices(road, budget).map(equipped => forecast.run(road, equipped))
   report.recommendation(forecast.run(road, []), choices, budget)
 }
