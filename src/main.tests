@@ -199,3 +199,12 @@ test "each mistake has its message and exit code" with scenarios {
     expect run_command("forecast").exit_code == 2
   })
 }
+
+test "the help and a refusal give the same least budget" with scenarios {
+  with_tool(() => {
+    expect run_command("plan --help").stdout.lines()[2]
+      == "  -n, --junctions N  equip at most this many (at least 1) (required)"
+    expect run_command("plan in.json -n -1")
+      == refused(2, "--junctions must be at least 1 (see --help)")
+  })
+}
