@@ -208,3 +208,15 @@ test "the help and a refusal give the same least budget" with scenarios {
       == refused(2, "--junctions must be at least 1 (see --help)")
   })
 }
+
+test "a budget is refused just when it's below 1, and says so" (budget: Int) with scenarios {
+  with_tool(() => {
+    outcome = run_command("plan in.json --junctions={budget}")
+    if budget < 1 {
+      expect outcome == refused(2, "--junctions must be at least 1 (see --help)")
+    } else {
+      expect outcome.exit_code == 0
+      expect outcome.stdout.contains("Equipping A + B saves 24.75 s") == (budget >= 2)
+    }
+  })
+}
