@@ -15,7 +15,7 @@ type Command =
   | forecast(file: cli.FileOrDash, Equipment)  // show stop chances and journey times
   | arrivals(file: cli.FileOrDash, Equipment)  // list each second's arrival chance, as CSV
 
-type Count = Size where it >= 1
+type Count = Int where it >= 1
 
 data Budget {
   junctions: Count,  // equip at most this many

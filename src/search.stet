@@ -30,7 +30,8 @@ data Scored { equipped: List<Name>, score: Integer }
 
 // Returns the best choice of each size up to `budget`, smallest first, and leaves out any that
 // saves no more than a smaller one. A tie goes to the junctions that come first on the route.
-pub fn best_choices(corridor: Corridor, budget: Size) -> List<List<Name>> {
+pub fn best_choices(corridor: Corridor, budget: Int) -> List<List<Name>> {
+  require budget >= 0
   proved require has_distinct_signals(corridor.route)
 
   // Each choice is within the budget and saves some time.
@@ -92,7 +93,8 @@ pub fn best_choices(corridor: Corridor, budget: Size) -> List<List<Name>> {
   worthwhile[1..].map(scored => scored.equipped)
 }
 
-fn best_of_each_size(corridor: Corridor, budget: Size) -> List<Scored?> {
+fn best_of_each_size(corridor: Corridor, budget: Int) -> List<Scored?> {
+  require budget >= 0
   proved require has_distinct_signals(corridor.route)
   claim result.size <= budget + 1 and are_exact(result, corridor)
   claim every rival: List<Name> {
