@@ -71,6 +71,13 @@ test "a journey whose seconds would overflow is refused" {
     == "the journey could end after second 9223372036854775807"
 }
 
+test "a delay with odds of 0 can't make a journey too long" {
+  expect refusal(`"odds": 3}`, `"odds": 3}, {"seconds": 9223372036854775807, "odds": 0}`)
+    == "accepted"
+  expect refusal(`"odds": 3}`, `"odds": 3}, {"seconds": 9223372036854775807, "odds": 1}`)
+    == "the journey could end after second 9223372036854775807"
+}
+
 test "damaged input is read or refused, and never panics" (position: u16, new_byte: u8?) {
   var input = copy example.bytes
   index = Int(position) % input.size
