@@ -1,8 +1,9 @@
 // These tests run the real main on a simulated machine.
 import json
 import server/scenarios { CommandResult, run_command }
-import ./corridor { Step }
+import ./corridor { Delay, Step }
 import ./model { Blocks, Small, light }
+import ./signal { Seconds }
 
 // The bus reaches A at second 25 (1 in 4) or 32 (3 in 4), and A is green until 30. B is 20 s on,
 // and is green from 25 to 50 and from 85. So A's extension only brings the bus to a red light at B,
@@ -173,6 +174,33 @@ test "a plan is the same at the very end of the clock" (departure: Small, blocks
   expect plan_report(corridor.read(json.encode(late)), 3) == plan_report(early, 3)
   late.departure += 1
   expect corridor.read(json.encode(late)) fails :too_long
+}
+
+// What the three commands print for a corridor, starting from its JSON.
+fn every_report(written: Corridor) -> List<Text> {
+  road = corridor.read(json.encode(written))
+  [
+    plan_report(road, 3),
+    forecast_report(road, road.candidates),
+    arrivals_report(road, road.candidates),
+  ]
+}
+
+test "a delay with odds of 0 changes no answer, however long it is" (
+  departure: Small,
+  blocks: Blocks,
+  seconds: Seconds,
+) {
+  var plain = model.corridor_of(departure, blocks)
+  plain.route.push(light("Last", 0, 30))
+  plain.candidates = plain.signal_names()
+
+  var padded = copy plain
+  for edit step in padded.route {
+    if edit step is :stop(stop) { stop.delays.push(Delay { seconds, odds: 0 }) }
+  }
+
+  expect every_report(padded) == every_report(plain)
 }
 
 test "plan says when equipment would be wasted" with scenarios {
