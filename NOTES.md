@@ -38,4 +38,5 @@
   its last place.
 - A control character in a name prints as U+FFFD in a report. In `arrivals`, a name that a
   spreadsheet would take for a formula also gets a `'` in front.
-- A corridor is refused if its longest delays could add up to more than a 64-bit number holds.
+- A corridor is refused if its departure, its travel times, the longest possible delay at each stop
+  and a whole red at each light add up to more than a 64-bit number holds.

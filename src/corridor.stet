@@ -146,7 +146,10 @@ fn Corridor.check_length(self) {
 fn Step.longest_delay(self) -> Seconds {
   match self {
     :travel(travel) => travel.seconds
-    :stop(stop) => stop.delays.map(delay => delay.seconds).max() else panic("a stop has a delay")
+    :stop(stop) => {
+      possible = stop.delays.filter(delay => delay.odds > 0)
+      possible.map(delay => delay.seconds).max() else panic("a stop has a possible delay")
+    }
     :signal(signal) => signal.cycle - signal.green
   }
 }

@@ -159,7 +159,7 @@ test "a plan is the same at the very end of the clock" (departure: Small, blocks
 
   // This is the latest start that isn't refused.
   longest = 30 + blocks.sum(block => {
-    max(block.delays[0], block.delays[1])
+    max(if block.odds[0] > 0 { block.delays[0] } else { 0 }, block.delays[1])
       + block.travel
       + block.cross_min_green
       + block.cross_spare
