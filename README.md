@@ -32,7 +32,7 @@ lights, but later ones take most of that back.
     Calle 45        25.0%     80.0%     8.62 s   23.94 s
 
 The exit code is 1 for a mistake in the corridor or in a signal's name, and 2 for a wrong option or
-a file that can't be read.
+a file that can't be read. It's 101 if the output can't be written.
 
 ## The corridor
 A corridor is a JSON file, or `-` for standard input. Times are whole seconds, on one clock that
@@ -62,8 +62,21 @@ all the signals share, such as seconds since midnight.
 | `cross_min_green` | The least green that the cross street may be left |
 | `max_extension` | The longest that the bus's green may be held, if the cross street can spare it |
 
-`plan` tries every combination, so keep the list of candidates short. On four cores, choosing 5 of
-20 along 40 signals takes under a second. Choosing 6 of 30 along 60 signals takes 25 s and 2 GB.
+Every answer is for a bus that leaves in exactly the second of `departure`, and the best junctions
+for one that leaves half a minute later may be quite different. To cover a range of starts, begin the
+route with a stop that has a delay for each second of that range. That wait then counts in the
+journey time, but not in a saving.
+
+`plan` tries every combination, so keep the list of candidates short and the budget small. Nothing
+limits its time or memory. These rough figures are for four cores, and 60 delays at each stop:
+
+| Junctions | Candidates | Signals | Time | Memory |
+|-|-|-|-|-|
+| 5 | 20 | 40 | 1.5 s | 0.1 GB |
+| 20 | 20 | 40 | 25 s | 0.2 GB |
+| 6 | 30 | 60 | 45 s | 2 GB |
+| 5 | 40 | 40 | 45 s | 3.5 GB |
+| 24 | 24 | 40 | over 3 minutes | 0.7 GB |
 
 ## What's proved
 - An extension never cuts the cross street below its minimum green, or passes `max_extension`.
