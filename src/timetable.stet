@@ -1,0 +1,50 @@
+// When the buses leave, and how many of the riders each one carries.
+import big { Integer }
+import json { Json }
+import ./signal { Name, PositiveSeconds, Seconds }
+
+pub const max_departures = 100_000
+
+pub type Riders = Int where it >= 1
+
+// Buses leave at `first`, and every `interval` seconds after it, up to and including `last`.
+pub data Period {
+  name: Name,
+  first: Seconds,
+  last: Seconds,
+  interval: PositiveSeconds = 1,
+  riders: Riders,  // shared equally among the departures
+}
+  where first <= last, "has a last that's before its first",
+    (last - first) / interval < max_departures, "has more than 100,000 departures"
+
+pub Period is Json { interval as "every" }
+
+pub fn Period.departure_count(self) -> Size { (@last - @first) / @interval + 1 }
+
+pub fn Period.departures(self) -> List<Seconds> {
+  List.filled_by(@departure_count(), index => @first + index * @interval)
+}
+
+// How much each departure counts, for each period. A bus may carry a fraction of a rider, so these
+// are its riders times a factor that makes them all whole.
+pub fn weights(periods: [Period]) -> List<Integer> {
+  parts = parts_per_rider(periods)
+  periods.map(period => divide(parts, period.departure_count()).quotient.mul_int(period.riders))
+}
+
+// A multiple of each period's number of departures. It doesn't grow when a number repeats, so it
+// stays small even if there are thousands of periods.
+fn parts_per_rider(periods: [Period]) -> Integer {
+  var parts = Integer.from_int(1)
+  for period in periods {
+    count = period.departure_count()
+    if not divide(parts, count).remainder.is_zero() { parts = parts.mul_int(count) }
+  }
+
+  parts
+}
+
+fn divide(parts: Integer, count: Size) -> big.Division {
+  parts.div_rem_floor(Integer.from_int(count)) else panic("a period has a departure")
+}
