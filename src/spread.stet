@@ -173,6 +173,33 @@ proof fn one_second_grows(
   )
 }
 
+// The same chances, with the seconds counted from `start`, which none of them is before.
+pub fn Spread.since(self, start: Seconds) -> Spread {
+  var shifted = Map<Seconds, Integer>()
+  for second, ways in @ways { add_ways(edit shifted, second - start, ways) }
+  Spread { ways: shifted, out_of: @out_of }
+}
+
+// Gathers the spreads of several buses into one.
+pub type Pool { pub readonly ways: Map<Seconds, Integer>, pub readonly out_of: Integer }
+  claim total(@ways) == @out_of.value() and all_possible(@ways)
+
+pub fn Pool.new() -> Pool { Pool { ways: Map(), out_of: Integer.from_int(0) } }
+
+// Each of the spread's ways counts `weight` times.
+pub fn Pool.add(edit self, spread: Spread, weight: Integer) {
+  proved require weight.value() > 0
+
+  for second, ways in spread.ways { add_ways(edit @ways, second, ways.mul(weight)) }
+  @out_of = @out_of.add(spread.out_of.mul(weight))
+}
+
+pub fn Pool.finish(take self) -> Spread {
+  require @out_of.sign() > 0
+
+  Spread { ways: take @ways, out_of: take @out_of }
+}
+
 // Adds up `measure` over these seconds, each multiplied by its ways.
 pub spec fn Spread.sum_of(self, measure: Measure) -> Int {
   @ways.entry_list().sum(entry => entry.value.value() * measure.of(entry.key))

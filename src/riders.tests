@@ -1,0 +1,28 @@
+import ./model { light, road }
+
+fn listing(spread: Spread) -> Text {
+  spread.seconds().map(second => "{second}:{spread.ways[second]}/{spread.out_of}").join(" ")
+}
+
+test "a departure in two periods counts in both" {
+  periods = [
+    Period { name: "Express", first: 7, last: 7, riders: 20 },
+    Period { name: "Local", first: 0, last: 7, interval: 7, riders: 40 },
+  ]
+
+  expect listing(start(periods)) == "0:40/120 7:80/120"
+}
+
+test "a journey is timed from its own bus's departure" {
+  // Both of the early buses wait for the green at 60, and the late one finds it green.
+  periods = [
+    Period { name: "Early", first: 35, last: 50, interval: 15, riders: 1 },
+    Period { name: "Late", first: 6000, last: 6000, riders: 3 },
+  ]
+
+  route = [light("A", 0, 30), road(5)]
+  today = journey_times(periods, route, [])
+  expect listing(today.overall) == "5:6/8 15:1/8 30:1/8"
+  expect today.period_means.map(mean => mean.as_seconds()) == ["22.50 s", "5.00 s"]
+  expect listing(journey_times(periods, route, ["A"]).overall) == "5:7/8 15:1/8"
+}
