@@ -1,11 +1,11 @@
 // What makes one choice of junctions better than another, for claims. None of it is ever run.
 import ./corridor { Corridor, Step, has_distinct_signals, signals_in }
-import ./journeys { Measure, tally }
+import ./journeys { Measure, tally, tally_riders }
 import ./signal { Name }
 
-// The mean second at which the route ends, times the total odds, which no choice changes.
+// The mean second at which a rider ends the route, times a factor that no choice changes.
 pub spec fn total_time(corridor: Corridor, equipped: [Name]) -> Int {
-  tally(corridor.route, equipped, corridor.departure, :end_second)
+  tally_riders(corridor.route, equipped, corridor.periods(), :end_second)
 }
 
 // Whether the team could equip these.
@@ -52,7 +52,12 @@ pub proof fn picked_is_as_good(corridor: Corridor, budget: Int, choice: [Name]) 
   ordered = picked(corridor.route, choice)
   pigeonhole(ordered, name => name, choice)
   pigeonhole(ordered, name => name, corridor.candidates)
-  same_journeys(corridor.route, ordered, choice, corridor.departure, :end_second)
+  prove every second: Int {
+    tally(corridor.route, ordered, second, :end_second)
+      == tally(corridor.route, choice, second, :end_second)
+  } by {
+    same_journeys(corridor.route, ordered, choice, second, :end_second)
+  }
 }
 
 // A choice matters only by which of the signals it equips, and not by their order in its list.

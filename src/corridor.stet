@@ -4,6 +4,7 @@ import json { Json }
 import scan
 import ./journeys { Measure, tally, tally_after }
 import ./signal { Name, Seconds, Signal }
+import ./timetable { Period, Timetable, max_departures }
 
 // Odds are relative to the others at the same stop, so they may be percentages or counts of buses.
 pub type Odds = Int where it >= 0
@@ -17,13 +18,21 @@ pub data Stop { name: Name, delays: List<Delay> }
 pub type Step = travel(Travel) | stop(Stop) | signal(Signal)
 
 pub data Corridor {
-  departure: Seconds,  // when the bus begins the route, on the signals' clock
+  departure: Seconds? = none,  // when the bus begins the route, on the signals' clock
+  timetable: Timetable? = none,
   route: List<Step>,
   candidates: List<Name> = [],  // the signals that could be equipped
-}
+} where (departure is none) != (timetable is none), "needs a departure or a timetable, but not both"
 
 pub Step is Json { tag = :member("type") }
-pub Corridor is Json
+pub Corridor is Json { null_is_none = false }
+
+// A single departure is a period with one bus and one rider.
+pub fn Corridor.periods(self) -> Timetable {
+  if @timetable is some(periods) { return periods }
+  departure = @departure else panic("a corridor has a departure or a timetable")
+  [Period { name: "Departure", first: departure, last: departure, riders: 1 }]
+}
 
 // How long the step may take a bus that reaches it at `arrival`, with these signals equipped.
 pub fn Step.delays(self, arrival: Seconds, equipped: [Name]) -> List<Delay> {
@@ -86,7 +95,9 @@ pub type Problem =
   | repeated_signal(Text)
   | unknown_signal(Text)
   | repeated_choice(Text)
+  | repeated_period(Text)
   | no_candidates
+  | too_many_departures
   | too_long
 
 pub fn Problem.message(self) -> Text {
@@ -97,7 +108,9 @@ pub fn Problem.message(self) -> Text {
     :repeated_signal(name) => "two signals are named \"{name}\""
     :unknown_signal(name) => "the route has no signal named \"{name}\""
     :repeated_choice(name) => "\"{name}\" is listed twice"
+    :repeated_period(name) => "two periods are named \"{name}\""
     :no_candidates => "the corridor lists no candidates to choose from"
+    :too_many_departures => "the timetable has more than {max_departures.with_commas()} departures"
     :too_long => "the journey could end after second {Int.max_value()}"
   }
 }
@@ -114,8 +127,15 @@ pub fn read(source: [u8]) -> Corridor {
 
   if first_repeat(corridor.signal_names()) is some(name) { fail Problem.repeated_signal(name) }
   corridor.check_choice(corridor.candidates)
+  check_periods(corridor.periods())
   corridor.check_length()
   corridor
+}
+
+fn check_periods(periods: [Period]) {
+  names = periods.map(period => period.name)
+  if first_repeat(names) is some(name) { fail Problem.repeated_period(name) }
+  if timetable.departure_count(periods) > max_departures { fail Problem.too_many_departures }
 }
 
 pub fn Corridor.check_choice(self, names: [Name]) {
@@ -137,7 +157,8 @@ pub fn Corridor.signal_names(self) -> List<Name> {
 
 // After this, adding up the seconds of a journey can't overflow.
 fn Corridor.check_length(self) {
-  var latest: Int = @departure
+  var latest: Int =
+    @periods().map(period => period.latest_departure()).max() else panic("there's a period")
   for step in @route {
     latest = latest.checked_add(step.longest_delay()) else fail Problem.too_long
   }

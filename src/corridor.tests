@@ -78,6 +78,75 @@ test "a delay with odds of 0 can't make a journey too long" {
     == "the journey could end after second 9223372036854775807"
 }
 
+// The message for the example, with these periods in place of its departure.
+fn timetable_refusal(periods: Str) -> Text {
+  refusal(`"departure": 5`, "\"timetable\": [{periods}]")
+}
+
+fn period_json(name: Str, first: Int, last: Int, interval: Int = 1, riders: Int = 1) -> Text {
+  "\{\"name\": \"{name}\", \"first\": {first}, \"last\": {last}, "
+    + "\"every\": {interval}, \"riders\": {riders}}"
+}
+
+test "a corridor has a departure or a timetable, and the timetable has a period" {
+  one_of_them = "line 1: needs a departure or a timetable, but not both"
+  expect refusal(`"departure": 5,`, "") == one_of_them
+  expect refusal(`"departure": 5`, "\"departure\": 5, \"timetable\": [{period_json("A", 0, 0)}]")
+    == one_of_them
+  expect timetable_refusal("") == `line 2: "timetable": needs at least one period`
+  expect refusal(`"departure": 5`, `"departure": 5, "timetable": null`)
+    == `line 2: "timetable": is null`
+}
+
+test "only a period's every may be left out" {
+  source = `{"route": [], "timetable": [{"name": "A", "first": 3, "last": 5, "riders": 9}]}`
+  expect read(source).periods() == [Period { name: "A", first: 3, last: 5, interval: 1, riders: 9 }]
+  expect timetable_refusal(`{"name": "A", "first": 3, "last": 5}`)
+    == `line 2: "timetable[0].riders": is needed`
+  expect timetable_refusal(`{"name": "A", "first": 3, "riders": 9}`)
+    == `line 2: "timetable[0].last": is needed`
+}
+
+test "an impossible period is refused" {
+  expect timetable_refusal(period_json("A", -1, 5))
+    == `line 2: "timetable[0].first": must be at least 0`
+  expect timetable_refusal(period_json("A", 6, 5))
+    == `line 2: "timetable[0]": has a last that's before its first`
+  expect timetable_refusal(period_json("A", 0, 5, interval: 0))
+    == `line 2: "timetable[0].every": must be at least 1`
+  expect timetable_refusal(period_json("A", 0, 5, riders: 0))
+    == `line 2: "timetable[0].riders": must be at least 1`
+}
+
+test "periods' names have to differ, and are compared exactly" {
+  peak = period_json("Peak", 0, 5)
+  expect timetable_refusal("{peak}, {period_json("Peak", 9, 9)}") == `two periods are named "Peak"`
+  expect timetable_refusal("{peak}, {period_json("Peak ", 0, 5)}, {period_json("peak", 0, 5)}")
+    == "accepted"
+}
+
+test "a timetable has at most 100,000 departures, counting those that overlap twice" {
+  too_many = `line 2: "timetable[0]": has more than 100,000 departures`
+  expect timetable_refusal(period_json("A", 0, 199_999, interval: 2)) == "accepted"
+  expect timetable_refusal(period_json("A", 0, 200_000, interval: 2)) == too_many
+  expect timetable_refusal(period_json("Forever", 0, Int.max_value())) == too_many
+
+  half = period_json("A", 1, 50_000)
+  expect timetable_refusal("{half}, {period_json("B", 1, 50_000)}") == "accepted"
+  expect timetable_refusal("{half}, {period_json("B", 0, 50_000)}")
+    == "the timetable has more than 100,000 departures"
+}
+
+test "a timetable is too long only if its latest departure is" {
+  // The latest that's allowed is 122 s before the end of the clock, and no bus leaves at `last`.
+  end = Int.max_value()
+  early = period_json("Early", 0, 9)
+  expect timetable_refusal("{period_json("Late", end - 322, end, interval: 200)}, {early}")
+    == "accepted"
+  expect timetable_refusal("{period_json("Late", end - 321, end, interval: 200)}, {early}")
+    == "the journey could end after second 9223372036854775807"
+}
+
 test "damaged input is read or refused, and never panics" (position: u16, new_byte: u8?) {
   var input = copy example.bytes
   index = Int(position) % input.size

@@ -1,54 +1,59 @@
-// One bus's whole journey, with some of the signals equipped.
+// The whole journey, with some of the signals equipped.
 import ./corridor { Corridor, Step }
 import ./fraction { Fraction }
-import ./journeys { Measure, tally }
+import ./journeys { Measure, tally_riders }
+import ./riders { JourneyTimes }
 import ./signal { Crossing, Name, Seconds, Signal }
 import ./spread { Spread, onward }
+import ./timetable { Period }
 
 // A signal on the route, and when the bus gets there.
 pub data Junction { signal: Signal, is_equipped: Bool, arrivals: Spread }
 
-pub data Forecast {
-  departure: Seconds,
-  junctions: List<Junction>,
-  end: Spread,  // when the bus finishes the last step
+// Its chances are for one rider, drawn from the whole timetable, and its seconds are on the clock.
+pub type Forecast {
+  pub readonly corridor: Corridor,
+  pub readonly equipped: List<Name>,
+  pub readonly junctions: List<Junction>,
+  pub readonly end: Spread,  // when the bus finishes the last step
 }
+  claim @end.is_exact(@corridor.route, @equipped, @corridor.periods())
+  claim lists_each_signal(@junctions, @corridor.route, @equipped, @corridor.periods())
 
 // Whether `junctions` has the route's signals in order, each with its exact arrivals.
 pub spec fn lists_each_signal(
   junctions: [Junction],
   route: [Step],
   equipped: [Name],
-  departure: Int,
+  periods: [Period],
 ) -> Bool {
   step = route.last() else return junctions.size == 0
   before = route[..route.size - 1]
-  :signal(signal) = step else return lists_each_signal(junctions, before, equipped, departure)
+  :signal(signal) = step else return lists_each_signal(junctions, before, equipped, periods)
   junction = junctions.last() else return false
 
   junction.signal == signal
     and junction.is_equipped == equipped.has(signal.name)
-    and junction.arrivals.is_exact(before, equipped, departure)
-    and lists_each_signal(junctions[..junctions.size - 1], before, equipped, departure)
+    and junction.arrivals.is_exact(before, equipped, periods)
+    and lists_each_signal(junctions[..junctions.size - 1], before, equipped, periods)
 }
 
 pub fn run(corridor: Corridor, equipped: [Name]) -> Forecast {
-  claim result.departure == corridor.departure
-  claim result.end.is_exact(corridor.route, equipped, corridor.departure)
-  claim lists_each_signal(result.junctions, corridor.route, equipped, corridor.departure)
+  claim result.corridor == corridor and result.equipped == equipped
 
-  var junctions = List<Junction>(), position = Spread.certain(corridor.departure)
+  periods = corridor.periods()
+  var junctions = List<Junction>(), position = riders.start(periods)
   for at, step in corridor.route {
-    invariant lists_each_signal(junctions, corridor.route[..at], equipped, corridor.departure)
+    invariant lists_each_signal(junctions, corridor.route[..at], equipped, periods)
     invariant every end in at..=corridor.route.size {
       every measure: Measure {
         onward(position.ways.entry_list(), corridor.route[at..end], equipped, measure)
-          == tally(corridor.route[..end], equipped, corridor.departure, measure)
+          == tally_riders(corridor.route[..end], equipped, periods, measure)
       }
     }
 
     prove corridor.route[at..at] == []
-    prove position.is_exact(corridor.route[..at], equipped, corridor.departure)
+    prove position.is_exact(corridor.route[..at], equipped, periods)
     prove every end in at + 1..=corridor.route.size {
       corridor.route[at..end] == [step] + corridor.route[at + 1..end]
     }
@@ -64,7 +69,7 @@ pub fn run(corridor: Corridor, equipped: [Name]) -> Forecast {
     position = position.after(step, equipped)
   }
 
-  Forecast { departure: corridor.departure, junctions, end: position }
+  Forecast { corridor, equipped, junctions, end: position }
 }
 
 // In the order of the route.
@@ -72,61 +77,33 @@ pub fn Forecast.equipped_names(self) -> List<Name> {
   @junctions.filter_map(junction => if junction.is_equipped { junction.signal.name } else { none })
 }
 
-pub fn Forecast.mean_journey(self) -> Fraction { @end.mean(second => second - @departure) }
+// This is slow for a long timetable, so it's worked out only for the forecasts that show it.
+pub fn Forecast.journey_times(self) -> JourneyTimes {
+  if @corridor.departure is some(departure) {
+    overall = @end.since(departure)
+    return JourneyTimes { overall, period_means: [overall.mean(time => time)] }
+  }
 
-// The time within which this share of journeys end. 0 gives the fastest, and 100 the slowest.
-pub fn Forecast.journey_percentile(self, percent: Int) -> Seconds {
-  require 0 <= percent <= 100
-
-  claim @end.is_percentile(@departure + result, percent)
-
-  @end.percentile(percent) - @departure
+  riders.journey_times(@corridor.periods(), @corridor.route, @equipped)
 }
 
 // This is measured only at the end of the route, so a gain that a later light takes back is no part
-// of it.
+// of it. Both forecasts have the same departures, so those cancel out.
 pub fn saving(unequipped: Forecast, equipped: Forecast) -> Fraction {
-  unequipped.mean_journey().minus(equipped.mean_journey())
+  unequipped.end.mean(second => second).minus(equipped.end.mean(second => second))
 }
 
-// A saving is exactly how much sooner the journeys end, on average, and it's never negative.
+// A saving is exactly how much sooner the riders arrive, on average, and it's never negative.
 pub proof fn saving_is_end_to_end(corridor: Corridor, equipped: [Name]) {
   spec saved = saving(run(corridor, []), run(corridor, equipped))
+  spec periods = corridor.periods()
 
-  claim saved.numerator.value() * tally(corridor.route, [], corridor.departure, :count)
+  claim saved.numerator.value() * tally_riders(corridor.route, [], periods, :count)
     == saved.denominator.value() * (
-      tally(corridor.route, [], corridor.departure, :end_second)
-        - tally(corridor.route, equipped, corridor.departure, :end_second)
+      tally_riders(corridor.route, [], periods, :end_second)
+        - tally_riders(corridor.route, equipped, periods, :end_second)
     )
   claim saved.numerator.value() >= 0
-
-  journeys.same_count(corridor.route, [], corridor.departure, equipped, corridor.departure)
-  journeys.never_later(
-    corridor.route,
-    equipped,
-    corridor.departure,
-    [],
-    corridor.departure,
-    :end_second,
-  )
-  mean_journey_is_exact(run(corridor, []), corridor.route, [])
-  mean_journey_is_exact(run(corridor, equipped), corridor.route, equipped)
-}
-
-// The mean journey is the mean of every journey's end, less the departure.
-pub proof fn mean_journey_is_exact(forecast: Forecast, route: [Step], equipped: [Name]) {
-  require forecast.end.is_exact(route, equipped, forecast.departure)
-
-  spec count = tally(route, equipped, forecast.departure, :count)
-
-  claim forecast.mean_journey().denominator.value() == count
-  claim forecast.mean_journey().numerator.value()
-    == tally(route, equipped, forecast.departure, :end_second) - forecast.departure * count
-
-  spec entries = forecast.end.ways.entry_list()
-  spread.exact_chance(forecast.end, route, equipped, forecast.departure, 0)
-  prove onward(entries, [], equipped, :end_second)
-    == entries.sum(entry => entry.value.value() * entry.key)
 }
 
 pub fn Junction.stop_chance(self) -> Fraction {
@@ -166,7 +143,7 @@ pub fn Junction.extension_chance(self) -> Fraction {
   @arrivals.chance(second => @crossing(second).extension > 0)
 }
 
-// The least green that this bus can leave the cross street.
+// The least green that any bus can leave the cross street.
 pub fn Junction.shortest_cross_green(self) -> Seconds {
   claim @signal.cross_min_green <= result <= @signal.cross_green
 

@@ -1,14 +1,23 @@
-import ./model { Blocks, Small, light, road }
+import ./model { Blocks, FewBlocks, Services, Small, light, road }
 
 test "a forecast agrees with following every journey" (departure: Small, blocks: Blocks) {
-  corridor = model.corridor_of(departure, blocks)
+  expect_model(model.corridor_of(departure, blocks))
+}
+
+test "it agrees for a timetable too" (services: Services, blocks: FewBlocks) {
+  expect_model(model.timetabled(services, blocks))
+}
+
+fn expect_model(corridor: Corridor) {
   forecast = run(corridor, corridor.candidates)
   all = model.journeys(corridor, corridor.candidates)
 
-  expect forecast.mean_journey() == model.mean(all, journey => journey.now - departure)
-  expect forecast.journey_percentile(0) == all.map(journey => journey.now - departure).min()
-  expect forecast.journey_percentile(100) == all.map(journey => journey.now - departure).max()
-  expect forecast.junctions.size == blocks.size
+  times = forecast.journey_times()
+  expect times.mean().in_lowest_terms()
+    == model.mean(all, journey => journey.time()).in_lowest_terms()
+  expect times.overall.percentile(0) == all.map(journey => journey.time()).min()
+  expect times.overall.percentile(100) == all.map(journey => journey.time()).max()
+  expect forecast.junctions.size == corridor.signal_names().size
 
   for at, junction in forecast.junctions {
     // The model's odds also count the stops after this junction, so compare in lowest terms.
@@ -51,11 +60,14 @@ test "equipping junctions never makes the bus later" (departure: Small, blocks: 
   some_equipped = run(corridor, corridor.candidates)
   all_equipped = run(corridor, corridor.signal_names())
   expect not saving(some_equipped, all_equipped).numerator.negative
+  sooner = all_equipped.journey_times().overall
+  later = some_equipped.journey_times().overall
   for percent in 0..=100 by 10 {
-    expect all_equipped.journey_percentile(percent) <= some_equipped.journey_percentile(percent)
+    expect sooner.percentile(percent) <= later.percentile(percent)
   }
 }
 
 test "an empty route takes no time" {
-  expect run(Corridor { departure: 9, route: [] }, []).mean_journey().as_seconds() == "0.00 s"
+  expect run(Corridor { departure: 9, route: [] }, []).journey_times().mean().as_seconds()
+    == "0.00 s"
 }

@@ -2,6 +2,7 @@
 // with no merging of seconds, and is never run.
 import ./corridor { Delay, Step }
 import ./signal { Name, Signal }
+import ./timetable { Period }
 
 // Something to measure about the second at which a journey ends.
 pub spec type Measure =
@@ -54,6 +55,28 @@ pub spec fn tally_after(
   measure: Measure,
 ) -> Int {
   delays.sum(delay => delay.odds * tally(steps, equipped, second + delay.seconds, measure))
+}
+
+// The same, for a bus that leaves at each of these seconds.
+pub spec fn tally_each(
+  departures: [Int],
+  steps: [Step],
+  equipped: [Name],
+  measure: Measure,
+) -> Int {
+  departures.sum(departure => tally(steps, equipped, departure, measure))
+}
+
+// The same, for every departure of a timetable, each weighted by its riders.
+pub spec fn tally_riders(
+  steps: [Step],
+  equipped: [Name],
+  periods: [Period],
+  measure: Measure,
+) -> Int {
+  periods.sum(period => {
+    period.weight_in(periods) * tally_each(period.exact_departures(), steps, equipped, measure)
+  })
 }
 
 // The odds of all the journeys add up to the same, whatever the signals do.

@@ -166,13 +166,14 @@ test "a plan is the same at the very end of the clock" (departure: Small, blocks
       + block.clearance
   })
 
-  var late = Corridor { ..early, departure: Int.max_value() - longest }
+  latest = Int.max_value() - longest
+  var late = Corridor { ..early, departure: latest }
   for edit step in late.route {
-    if edit step is :signal(signal) { signal.offset += (late.departure - departure) % signal.cycle }
+    if edit step is :signal(signal) { signal.offset += (latest - departure) % signal.cycle }
   }
 
   expect plan_report(corridor.read(json.encode(late)), 3) == plan_report(early, 3)
-  late.departure += 1
+  late.departure = latest + 1
   expect corridor.read(json.encode(late)) fails :too_long
 }
 
@@ -219,7 +220,7 @@ test "each mistake has its message and exit code" with scenarios {
     expect run_command("arrivals in.json -e C") == refused(1, `the route has no signal named "C"`)
     expect run_command("forecast in.json -e A -e A") == refused(1, `"A" is listed twice`)
     expect run_command("forecast -", input: `{"route": []}`)
-      == refused(1, `line 1: "departure": is needed`)
+      == refused(1, "line 1: needs a departure or a timetable, but not both")
     expect run_command("forecast gone.json") == refused(2, `"gone.json": no such file or folder`)
     expect run_command("plan - -n 1", input: `{"departure": 0, "route": []}`)
       == refused(1, "the corridor lists no candidates to choose from")

@@ -5,6 +5,7 @@ import big { Integer }
 import ./corridor { Corridor, Delay, Step, Stop, Travel }
 import ./fraction { Fraction }
 import ./signal { Name, Signal }
+import ./timetable { Period }
 
 // These are small, so that the bus often arrives just as a light changes.
 pub type Small = Int where 0 <= it <= 5
@@ -54,11 +55,59 @@ pub fn corridor_of(departure: Small, blocks: [Block]) -> Corridor {
   Corridor { departure, route, candidates }
 }
 
+// A period of a timetable. Those of one list often overlap, and come in any order.
+pub data Service { first: Small, length: Small, interval: Small, riders: Small }
+
+pub type Services = List<Service> where 1 <= it.size <= 3
+pub type FewBlocks = List<Block> where it.size <= 4
+
+// The periods are named T0, T1 and so on.
+pub fn timetabled(services: Services, blocks: [Block]) -> Corridor {
+  periods = List.filled_by(services.size, index => {
+    service = services[index]
+    Period {
+      name: "T{index}",
+      first: 3 * service.first,
+      last: 3 * service.first + service.length,
+      interval: service.interval % 3 + 1,
+      riders: service.riders + 1,
+    }
+  })
+
+  Corridor { ..corridor_of(0, blocks), departure: none, timetable: periods }
+}
+
+pub fn departures(period: Period) -> List<Int> {
+  var all = List<Int>()
+  for second in period.first..=period.last {
+    if (second - period.first) % period.interval == 0 { all.push(second) }
+  }
+
+  all
+}
+
 pub data Visit { arrival: Int, wait: Int, cross_green: Int }
-pub data Journey { odds: Int, now: Int, visits: List<Visit> }
+pub data Journey { period: Text, departure: Int, odds: Int, now: Int, visits: List<Visit> }
+
+pub fn Journey.time(self) -> Int { @now - @departure }
+
+fn buses(corridor: Corridor) -> List<Journey> {
+  if corridor.departure is some(departure) {
+    return [Journey { period: "", departure, odds: 1, now: departure, visits: [] }]
+  }
+
+  // Any count of up to 6 departures divides 60.
+  periods = corridor.timetable else panic("there's a timetable")
+  periods.flat_map(period => {
+    odds = period.riders * 60 / departures(period).size
+    departures(period).map(departure => {
+      Journey { period: period.name, departure, odds, now: departure, visits: [] }
+    })
+  })
+}
 
 pub fn journeys(corridor: Corridor, equipped: [Name]) -> List<Journey> {
-  var all: List<Journey> = [Journey { odds: 1, now: corridor.departure, visits: [] }]
+  var all = buses(corridor)
   for step in corridor.route {
     match step {
       :travel(travel) => for edit journey in all { journey.now += travel.seconds }
@@ -107,11 +156,11 @@ pub fn chance(all: [Journey], happens: fn(Journey) -> Bool) -> Fraction {
   mean(all, journey => if happens(journey) { 1 } else { 0 })
 }
 
-// The first second by which at least this share of the journeys has ended.
+// The first time after their departures by which at least this share of the journeys has ended.
 pub fn percentile(all: [Journey], percent: Int) -> Int {
   needed = percent * all.sum(journey => journey.odds)
-  var second = all.map(journey => journey.now).min() else panic("there's a journey")
-  while 100 * all.sum(journey => if journey.now <= second { journey.odds } else { 0 }) < needed {
+  var second = all.map(journey => journey.time()).min() else panic("there's a journey")
+  while 100 * all.sum(journey => if journey.time() <= second { journey.odds } else { 0 }) < needed {
     second += 1
   }
 

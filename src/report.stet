@@ -2,6 +2,7 @@
 import printf
 import unicode
 import ./forecast { Forecast }
+import ./riders { JourneyTimes }
 import ./signal { Name }
 
 // The journey as it is today.
@@ -15,7 +16,7 @@ pub fn summary(today: Forecast) -> Text {
     ])
   }
 
-  [format(signals), journey_table(["Today"], [today])].join("\n")
+  [format(signals), journey_table(["Today"], [today.journey_times()])].join("\n")
 }
 
 // The journey today beside the journey with some signals equipped.
@@ -25,7 +26,7 @@ pub fn comparison(today: Forecast, equipped: Forecast) -> Text {
   [
     "Equipping {names} saves {saving} on the mean journey.\n",
     signal_comparison(today, equipped),
-    journey_table(["Today", "Equipped"], [today, equipped]),
+    journey_table(["Today", "Equipped"], [today.journey_times(), equipped.journey_times()]),
     extension_table(equipped),
   ].join("\n")
 }
@@ -74,11 +75,11 @@ table Percentile | label: Str   | percent: Int {
   slowest        | "Slowest"    | 100
 }
 
-fn journey_table(headings: [Text], columns: [Forecast]) -> Text {
+fn journey_table(headings: [Text], columns: [JourneyTimes]) -> Text {
   var rows: List<List<Text>> = [row("Journey", headings)]
-  rows.push(row("Mean", columns.map(column => column.mean_journey().as_seconds())))
+  rows.push(row("Mean", columns.map(column => column.mean().as_seconds())))
   for percentile in Percentile.all {
-    times = columns.map(column => "{column.journey_percentile(percentile.percent)} s")
+    times = columns.map(column => "{column.overall.percentile(percentile.percent)} s")
     rows.push(row(percentile.label, times))
   }
 

@@ -17,11 +17,11 @@ fn signal_rows(names: [Name], columns: [List<Journey>]) -> List<Text> {
   })
 }
 
-fn journey_rows(departure: Int, columns: [List<Journey>]) -> List<Text> {
-  means = columns.map(all => model.mean(all, bus => bus.now - departure).as_seconds())
+fn journey_rows(columns: [List<Journey>]) -> List<Text> {
+  means = columns.map(all => model.mean(all, bus => bus.time()).as_seconds())
   var rows: List<Text> = ["Mean {means.join(" ")}"]
   for (label, percent) in [("Fastest", 0), ("Median", 50), ("95% within", 95), ("Slowest", 100)] {
-    times = columns.map(all => "{model.percentile(all, percent) - departure} s")
+    times = columns.map(all => "{model.percentile(all, percent)} s")
     rows.push("{label} {times.join(" ")}")
   }
 
@@ -48,7 +48,7 @@ test "each figure in the summary is the model's" (departure: Small, blocks: Bloc
   var expected: List<Text> = ["Signal Stop chance Mean wait"]
   expected += signal_rows(corridor.signal_names(), columns)
   expected += ["", "Journey Today"]
-  expected += journey_rows(departure, columns)
+  expected += journey_rows(columns)
   expect plain_lines(summary(forecast.run(corridor, []))) == expected
 }
 
@@ -65,7 +65,7 @@ test "each figure in a comparison is the model's" (departure: Small, blocks: Blo
   expected += ["", "Signal Stop chance Equipped Mean wait Equipped"]
   expected += signal_rows(corridor.signal_names(), columns)
   expected += ["", "Journey Today Equipped"]
-  expected += journey_rows(departure, columns)
+  expected += journey_rows(columns)
   expected += ["", "Signal Green held Cross green At worst Minimum"]
   expected += extension_rows(blocks, columns[1])
 

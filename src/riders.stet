@@ -21,6 +21,8 @@ pub fn start(periods: [Period]) -> Spread {
 // These are seconds from the rider's own departure, and not seconds on the clock.
 pub data JourneyTimes { overall: Spread, period_means: List<Fraction> }
 
+pub fn JourneyTimes.mean(self) -> Fraction { @overall.mean(time => time) }
+
 // Two buses that end in the same second may have left at different times, so a spread of all the
 // buses on the clock can't say how long a journey took. Each departure is followed by itself.
 pub fn journey_times(periods: [Period], route: [Step], equipped: [Name]) -> JourneyTimes {

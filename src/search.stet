@@ -2,6 +2,7 @@
 //
 // Junctions can't be ranked one at a time, since a second light may waste a gain, or may be useless
 // until the first is equipped. So every combination is scored by when the bus ends the whole route.
+// No choice changes when the riders leave, so the earliest mean end is the shortest mean journey.
 //
 // To make that quick, the route is cut between the two halves of the candidates. Each choice before
 // the cut is carried forward once, and each choice after it is worked backward once. Scoring a pair
@@ -15,6 +16,7 @@ import ./choices {
 }
 import ./corridor { Corridor, Delay, Step, has_distinct_signals }
 import ./journeys { tally, tally_after }
+import ./riders
 import ./signal { Name, Seconds }
 import ./spread { Spread, onward }
 
@@ -155,7 +157,7 @@ fn carry_forward(corridor: Corridor, cut: Size, most: Size) -> List<Head> {
   claim every head in result { head.is_exact(corridor, cut, cut) }
   claim has_every_head(result, corridor, corridor.route[..cut], most)
 
-  var heads: List<Head> = [Head { equipped: [], position: Spread.certain(corridor.departure) }]
+  var heads: List<Head> = [Head { equipped: [], position: riders.start(corridor.periods()) }]
   for at, step in corridor.route[..cut] {
     // Each head is true of the steps so far, and no way to equip those steps lacks one.
     invariant every head in heads { head.is_exact(corridor, at, at) }

@@ -1,5 +1,5 @@
 import random
-import ./model { Blocks, Small, light, road }
+import ./model { Blocks, FewBlocks, Services, Small, light, road }
 
 // Every subset, with those that have an earlier name ahead of those that don't.
 fn subsets(names: [Name]) -> List<List<Name>> {
@@ -10,7 +10,7 @@ fn subsets(names: [Name]) -> List<List<Name>> {
 
 fn plain_best_choices(corridor: Corridor, budget: Size) -> List<List<Name>> {
   scored = subsets(corridor.candidates).map(subset => {
-    (subset, model.journeys(corridor, subset).sum(journey => journey.odds * journey.now))
+    (subset, model.journeys(corridor, subset).sum(journey => journey.odds * journey.time()))
   })
 
   var choices = List<List<Name>>()
@@ -48,6 +48,12 @@ test "it agrees whatever the order of the stops, roads and signals" (
   rng.shuffle(edit corridor.route)
   corridor.candidates = corridor.signal_names()
   expect best_choices(corridor, blocks.size) == plain_best_choices(corridor, blocks.size)
+}
+
+test "it agrees for a timetable" (services: Services, blocks: FewBlocks, budget: Small) {
+  var corridor = model.timetabled(services, blocks)
+  corridor.candidates = corridor.signal_names()
+  expect best_choices(corridor, budget) == plain_best_choices(corridor, budget)
 }
 
 test "two junctions that save nothing alone are found together" {

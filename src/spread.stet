@@ -2,8 +2,9 @@
 import big { Integer }
 import ./corridor { Delay, Step }
 import ./fraction { Fraction }
-import ./journeys { Measure, tally, tally_after }
+import ./journeys { Measure, tally, tally_after, tally_riders }
 import ./signal { Name, Seconds }
+import ./timetable { Period }
 
 // The chance of a second is its `ways` divided by `out_of`. These are big integers, since `out_of`
 // is the product of the total odds of all the stops so far. The seconds are in no special order.
@@ -32,10 +33,11 @@ pub spec fn onward(
   entries.sum(entry => entry.value.value() * tally(steps, equipped, entry.key, measure))
 }
 
-// Whether this is just what following every journey through `steps` would give.
-pub spec fn Spread.is_exact(self, steps: [Step], equipped: [Name], departure: Int) -> Bool {
+// Whether this is just what following every journey of every departure through `steps` would give.
+pub spec fn Spread.is_exact(self, steps: [Step], equipped: [Name], periods: [Period]) -> Bool {
   every measure: Measure {
-    onward(@ways.entry_list(), [], equipped, measure) == tally(steps, equipped, departure, measure)
+    onward(@ways.entry_list(), [], equipped, measure)
+      == tally_riders(steps, equipped, periods, measure)
   }
 }
 
@@ -44,14 +46,14 @@ pub proof fn exact_chance(
   spread: Spread,
   steps: [Step],
   equipped: [Name],
-  departure: Int,
+  periods: [Period],
   second: Int,
 ) {
-  require spread.is_exact(steps, equipped, departure)
+  require spread.is_exact(steps, equipped, periods)
 
-  claim spread.out_of.value() == tally(steps, equipped, departure, :count)
+  claim spread.out_of.value() == tally_riders(steps, equipped, periods, :count)
   claim (if spread.ways.get(second) is some(ways) { ways.value() } else { 0 })
-    == tally(steps, equipped, departure, :ends_at(second))
+    == tally_riders(steps, equipped, periods, :ends_at(second))
 
   prove onward(spread.ways.entry_list(), [], equipped, :count) == total(spread.ways)
   prove onward(spread.ways.entry_list(), [], equipped, :ends_at(second))
@@ -214,12 +216,12 @@ pub proof fn exact_sum(
   spread: Spread,
   steps: [Step],
   equipped: [Name],
-  departure: Int,
+  periods: [Period],
   measure: Measure,
 ) {
-  require spread.is_exact(steps, equipped, departure)
+  require spread.is_exact(steps, equipped, periods)
 
-  claim spread.sum_of(measure) == tally(steps, equipped, departure, measure)
+  claim spread.sum_of(measure) == tally_riders(steps, equipped, periods, measure)
 
   prove onward(spread.ways.entry_list(), [], equipped, measure) == spread.sum_of(measure)
 }

@@ -6,6 +6,7 @@ import ./signal { Name, PositiveSeconds, Seconds }
 pub const max_departures = 100_000
 
 pub type Riders = Int where it >= 1
+pub type Timetable = List<Period> where it.size > 0, "needs at least one period"
 
 // Buses leave at `first`, and every `interval` seconds after it, up to and including `last`.
 pub data Period {
@@ -24,6 +25,26 @@ pub fn Period.departure_count(self) -> Size { (@last - @first) / @interval + 1 }
 
 pub fn Period.departures(self) -> List<Seconds> {
   List.filled_by(@departure_count(), index => @first + index * @interval)
+}
+
+pub fn Period.latest_departure(self) -> Seconds { @last - (@last - @first) % @interval }
+
+// A departure that's in two periods counts twice.
+pub fn departure_count(periods: [Period]) -> Int { periods.sum(period => period.departure_count()) }
+
+pub spec fn Period.exact_departures(self) -> [Int] {
+  range_list(0, (@last - @first) / @interval + 1).map(index => @first + index * @interval)
+}
+
+// The riders on each of the period's departures, times a factor that all the periods share.
+pub spec fn Period.weight_in(self, periods: [Period]) -> Int {
+  exact_parts(periods) / @departure_count() * @riders
+}
+
+pub spec fn exact_parts(periods: [Period]) -> Int {
+  period = periods.last() else return 1
+  parts = exact_parts(periods[..periods.size - 1])
+  if parts % period.departure_count() == 0 { parts } else { parts * period.departure_count() }
 }
 
 // How much each departure counts, for each period. A bus may carry a fraction of a rider, so these
