@@ -18,6 +18,13 @@ pub fn Fraction.minus(self, other: Fraction) -> Fraction {
   }
 }
 
+pub fn Fraction.times(self, other: Fraction) -> Fraction {
+  Fraction {
+    numerator: @numerator.mul(other.numerator),
+    denominator: @denominator.mul(other.denominator),
+  }
+}
+
 pub fn Fraction.in_lowest_terms(self) -> Fraction {
   common = @numerator.magnitude.gcd(@denominator.magnitude).to_integer()
   Fraction(divide(@numerator, common), divide(@denominator, common))
@@ -39,11 +46,14 @@ pub fn Fraction.as_percent(self) -> Text {
   "{decimal_text(tenths, 1)}%"
 }
 
+pub fn Fraction.as_seconds(self) -> Text { @as_time("s") }
+pub fn Fraction.as_hours(self) -> Text { @as_time("h") }
+
 // A time that's above zero never prints as zero.
-pub fn Fraction.as_seconds(self) -> Text {
+fn Fraction.as_time(self, unit: Str) -> Text {
   hundredths = @in_units(100)
-  if hundredths.is_zero() and not @numerator.is_zero() { return "<0.01 s" }
-  "{decimal_text(hundredths, 2)} s"
+  if hundredths.is_zero() and not @numerator.is_zero() { return "<0.01 {unit}" }
+  "{decimal_text(hundredths, 2)} {unit}"
 }
 
 // Writes `units` with its last `places` digits after a decimal point.

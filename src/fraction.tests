@@ -24,3 +24,10 @@ test "seconds are rounded to hundredths" {
   expect fraction(200, 3).as_seconds() == "66.67 s"
   expect fraction(Int.max_value(), 1).as_seconds() == "9223372036854775807.00 s"
 }
+
+test "hours are rounded as seconds are" {
+  expect fraction(0, 3).as_hours() == "0.00 h"
+  expect fraction(1, 201).as_hours() == "<0.01 h"
+  expect fraction(1, 200).as_hours() == "0.01 h"
+  expect fraction(28, 1).times(fraction(900, 3600)).as_hours() == "7.00 h"
+}

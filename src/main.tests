@@ -4,6 +4,7 @@ import server/scenarios { CommandResult, run_command }
 import ./corridor { Delay, Step }
 import ./model { Blocks, Small, light }
 import ./signal { Seconds }
+import ./timetable { Period, Timetable }
 
 // The bus reaches A at second 25 (1 in 4) or 32 (3 in 4), and A is green until 30. B is 20 s on,
 // and is green from 25 to 50 and from 85. So A's extension only brings the bus to a red light at B,
@@ -247,5 +248,153 @@ test "a budget is refused just when it's below 1, and says so" (budget: Int) wit
       expect outcome.exit_code == 0
       expect outcome.stdout.contains("Equipping A + B saves 24.75 s") == (budget >= 2)
     }
+  })
+}
+
+// With no delays, a Peak bus passes A and just misses B's green, and the Night bus just misses A's.
+const peak_and_night = """
+  \{
+    "timetable": [
+      \{"name": "Peak", "first": 12, "last": 200, "every": 60, "riders": 900},
+      \{"name": "Night", "first": 622, "last": 622, "riders": 100}
+    ],
+    "candidates": ["A", "B"],
+    "route": [
+      \{"type": "travel", "seconds": 10},
+      \{"type": "signal", "name": "A", "cycle": 60, "offset": 0, "green": 30,
+        "cross_green": 24, "cross_min_green": 18, "max_extension": 10},
+      \{"type": "travel", "seconds": 20},
+      \{"type": "signal", "name": "B", "cycle": 60, "offset": 10, "green": 30,
+        "cross_green": 24, "cross_min_green": 18, "max_extension": 10}
+    ]
+  }
+  """
+
+// The JSON of a corridor, with these periods in place of its departure.
+fn with_timetable(source: [u8], periods: Timetable) -> Text {
+  json.encode(Corridor { ..corridor.read(source), departure: none, timetable: periods })
+}
+
+test "forecast times a bus that may leave in any second from its own departure" with scenarios {
+  input = """
+    \{
+      "timetable": [\{"name": "Any second", "first": 0, "last": 59, "riders": 600}],
+      "candidates": ["A"],
+      "route": [
+        \{"type": "travel", "seconds": 10},
+        \{"type": "signal", "name": "A", "cycle": 60, "offset": 0, "green": 30,
+          "cross_green": 24, "cross_min_green": 18, "max_extension": 10}
+      ]
+    }
+    """
+
+  with_tool(() => {
+    expect run_command("forecast -", input: input) == printed("""
+      Signal  Stop chance  Mean wait
+      A             50.0%     7.75 s
+
+      Journey       Today
+      Mean        17.75 s
+      Fastest        10 s
+      Median         10 s
+      95% within     37 s
+      Slowest        40 s
+
+      Period      Departures  Riders    Today
+      Any second          60     600  17.75 s
+      Overall             60     600  17.75 s
+      """)
+  })
+}
+
+test "plan makes one choice for all the periods, by their riders" with scenarios {
+  with_tool(() => {
+    expect run_command("plan - -n 1", input: peak_and_night) == printed("""
+      Best choice of up to 1 junction  Junctions  Mean saving
+      B                                        1      25.20 s
+
+      Equipping B saves 25.20 s on the mean journey.
+
+      Signal  Stop chance  Equipped  Mean wait  Equipped
+      A             10.0%     10.0%     2.80 s    2.80 s
+      B             90.0%      0.0%    25.20 s    0.00 s
+
+      Journey       Today  Equipped
+      Mean        58.00 s   32.80 s
+      Fastest        58 s      30 s
+      Median         58 s      30 s
+      95% within     58 s      58 s
+      Slowest        58 s      58 s
+
+      Signal  Green held  Cross green  At worst  Minimum
+      B            90.0%         24 s      21 s     18 s
+
+      Period   Departures  Riders    Today  Equipped   Saving  Rider time saved
+      Peak              4     900  58.00 s   30.00 s  28.00 s            7.00 h
+      Night             1     100  58.00 s   58.00 s   0.00 s            0.00 h
+      Overall           5    1000  58.00 s   32.80 s  25.20 s            7.00 h
+      """)
+
+    busy_night = peak_and_night.replace(`"riders": 100`, `"riders": 9000`)
+    expect run_command("plan - -n 1", input: busy_night).stdout.lines()[3]
+      == "Equipping A saves 9.09 s on the mean journey."
+  })
+}
+
+test "an hour of starts on the Caracas route needs other junctions than one start" with scenarios {
+  hour = Period { name: "Morning peak", first: 25200, last: 28799, riders: 12000 }
+  with_tool(() => {
+    expect run_command("plan - -n 2", input: with_timetable(caracas_json, [hour])) == printed("""
+      Best choice of up to 2 junctions  Junctions  Mean saving
+      Calle 45                                  1       2.89 s
+      Calle 45 + Calle 63                       2       6.34 s
+
+      Equipping Calle 45 + Calle 63 saves 6.34 s on the mean journey.
+
+      Signal    Stop chance  Equipped  Mean wait  Equipped
+      Calle 32        50.0%     50.0%    11.50 s   11.50 s
+      Calle 34         6.7%      6.7%     3.03 s    3.03 s
+      Calle 45        55.0%     46.4%    16.87 s   11.70 s
+      Calle 53        40.1%     35.5%    11.25 s   11.31 s
+      Calle 57         0.0%      0.0%     0.00 s    0.00 s
+      Calle 63        18.8%     15.9%     3.31 s    2.09 s
+
+      Journey        Today  Equipped
+      Mean        431.69 s  425.35 s
+      Fastest        352 s     352 s
+      Median         429 s     423 s
+      95% within     498 s     494 s
+      Slowest        540 s     534 s
+
+      Signal    Green held  Cross green  At worst  Minimum
+      Calle 45        8.6%         57 s      42 s     40 s
+      Calle 63        6.0%         54 s      42 s     35 s
+
+      Period        Departures  Riders     Today  Equipped  Saving  Rider time saved
+      Morning peak        3600   12000  431.69 s  425.35 s  6.34 s           21.13 h
+      Overall             3600   12000  431.69 s  425.35 s  6.34 s           21.13 h
+      """)
+  })
+}
+
+test "a plan that saves a timetable nothing shows only today's periods" with scenarios {
+  input = with_timetable(corridor_json, [Period { name: "Dawn", first: 0, last: 0, riders: 8 }])
+  with_tool(() => {
+    expect run_command("plan - -n 1", input: input).stdout
+      == run_command("plan in.json -n 1").stdout
+        + "\nPeriod   Departures  Riders    Today\n"
+        + "Dawn              1       8  75.00 s\n"
+        + "Overall           1       8  75.00 s\n"
+  })
+}
+
+test "a mistake in a timetable has exit code 1" with scenarios {
+  both = peak_and_night.replace(`"timetable"`, `"departure": 0, "timetable"`)
+  forever = `{"name": "Forever", "first": 0, "last": 9223372036854775807, "riders": 1}`
+  with_tool(() => {
+    expect run_command("forecast -", input: both)
+      == refused(1, "line 1: needs a departure or a timetable, but not both")
+    expect run_command("forecast -", input: "\{\"timetable\": [{forever}], \"route\": []}")
+      == refused(1, `line 1: "timetable[0]": has more than 100,000 departures`)
   })
 }

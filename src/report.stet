@@ -1,9 +1,12 @@
 // The reports that people read.
+import big { Integer }
 import printf
 import unicode
 import ./forecast { Forecast }
+import ./fraction { Fraction }
 import ./riders { JourneyTimes }
 import ./signal { Name }
+import ./timetable { Period }
 
 // The journey as it is today.
 pub fn summary(today: Forecast) -> Text {
@@ -16,19 +19,30 @@ pub fn summary(today: Forecast) -> Text {
     ])
   }
 
-  [format(signals), journey_table(["Today"], [today.journey_times()])].join("\n")
+  times = today.journey_times()
+  var tables: List<Text> = [format(signals), journey_table(["Today"], [times])]
+  if today.corridor.timetable is some(periods) { tables.push(period_summary(periods, times)) }
+  tables.join("\n")
 }
 
 // The journey today beside the journey with some signals equipped.
 pub fn comparison(today: Forecast, equipped: Forecast) -> Text {
   names = name_list(equipped.equipped_names())
   saving = forecast.saving(today, equipped).as_seconds()
-  [
+  before = today.journey_times()
+  after = equipped.journey_times()
+  var parts: List<Text> = [
     "Equipping {names} saves {saving} on the mean journey.\n",
     signal_comparison(today, equipped),
-    journey_table(["Today", "Equipped"], [today.journey_times(), equipped.journey_times()]),
+    journey_table(["Today", "Equipped"], [before, after]),
     extension_table(equipped),
-  ].join("\n")
+  ]
+
+  if today.corridor.timetable is some(periods) {
+    parts.push(period_comparison(periods, before, after))
+  }
+
+  parts.join("\n")
 }
 
 // `choices` has the best forecast for each number of junctions that's worth equipping, fewest
@@ -98,6 +112,56 @@ fn extension_table(equipped: Forecast) -> Text {
       "{junction.shortest_cross_green()} s",
       "{junction.signal.cross_min_green} s",
     ])
+  }
+
+  format(rows)
+}
+
+// A row of the table of periods: one of them, or all together.
+data Service { name: Text, departures: Int, riders: Integer, mean_journey: Fraction }
+
+fn services(periods: [Period], times: JourneyTimes) -> List<Service> {
+  var all = List.filled_by(periods.size, at => Service {
+    name: periods[at].name,
+    departures: periods[at].departure_count(),
+    riders: Integer.from_int(periods[at].riders),
+    mean_journey: times.period_means[at],
+  })
+
+  all.push(Service {
+    name: "Overall",
+    departures: timetable.departure_count(periods),
+    riders: timetable.rider_count(periods),
+    mean_journey: times.mean(),
+  })
+
+  all
+}
+
+const period_headings: List<Text> = ["Period", "Departures", "Riders", "Today"]
+
+fn Service.cells(self) -> List<Text> {
+  [@name, "{@departures}", @riders.decimal(), @mean_journey.as_seconds()]
+}
+
+fn period_summary(periods: [Period], today: JourneyTimes) -> Text {
+  var rows: List<List<Text>> = [period_headings]
+  for service in services(periods, today) { rows.push(service.cells()) }
+  format(rows)
+}
+
+fn period_comparison(periods: [Period], today: JourneyTimes, equipped: JourneyTimes) -> Text {
+  var rows: List<List<Text>> = [period_headings + ["Equipped", "Saving", "Rider time saved"]]
+  after = services(periods, equipped)
+  for at, before in services(periods, today) {
+    saving = before.mean_journey.minus(after[at].mean_journey)
+    rows.push(
+      before.cells() + [
+        after[at].mean_journey.as_seconds(),
+        saving.as_seconds(),
+        riders.hours_saved(before.riders, saving).as_hours(),
+      ]
+    )
   }
 
   format(rows)

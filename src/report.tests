@@ -1,7 +1,5 @@
-import big { Integer }
 import ./corridor { Corridor, Delay, Stop }
-import ./fraction { Fraction }
-import ./model { Blocks, Journey, Small, light }
+import ./model { Blocks, FewBlocks, Journey, Services, Small, light }
 
 // The lines of a report, with one space between their words.
 fn plain_lines(report: Str) -> List<Text> {
@@ -41,19 +39,58 @@ fn extension_rows(blocks: Blocks, all: [Journey]) -> List<Text> {
   rows
 }
 
+// `columns` has today's journeys, and then perhaps the same journeys with signals equipped.
+fn period_row(name: Str, departures: Int, riders: Int, columns: [List<Journey>]) -> Text {
+  means = columns.map(all => model.mean(all, bus => bus.time()).as_seconds())
+  start = "{name} {departures} {riders} {means.join(" ")}"
+  if columns.size == 1 { return start }
+
+  totals = columns.map(all => all.sum(bus => bus.odds * bus.time()))
+  saved = Integer.from_int(totals[0] - totals[1])
+  odds = Integer.from_int(columns[0].sum(bus => bus.odds))
+  hours = Fraction(saved.mul_int(riders), odds.mul_int(3600))
+  "{start} {Fraction(saved, odds).as_seconds()} {hours.as_hours()}"
+}
+
+fn period_table(corridor: Corridor, headings: Str, columns: [List<Journey>]) -> List<Text> {
+  periods = corridor.timetable else return []
+  var rows: List<Text> = ["", "Period Departures Riders {headings}"]
+  for period in periods {
+    own = columns.map(all => all.filter(bus => bus.period == period.name))
+    rows.push(period_row(period.name, model.departures(period).size, period.riders, own))
+  }
+
+  departures = periods.sum(period => model.departures(period).size)
+  rows.push(period_row("Overall", departures, periods.sum(period => period.riders), columns))
+  rows
+}
+
 test "each figure in the summary is the model's" (departure: Small, blocks: Blocks) {
-  corridor = model.corridor_of(departure, blocks)
+  expect_summary(model.corridor_of(departure, blocks))
+}
+
+test "each figure in a comparison is the model's" (departure: Small, blocks: Blocks) {
+  expect_comparison(model.corridor_of(departure, blocks), blocks)
+}
+
+test "each figure for a timetable is the model's" (services: Services, blocks: FewBlocks) {
+  corridor = model.timetabled(services, blocks)
+  expect_summary(corridor)
+  expect_comparison(corridor, blocks)
+}
+
+fn expect_summary(corridor: Corridor) {
   columns = [model.journeys(corridor, [])]
 
   var expected: List<Text> = ["Signal Stop chance Mean wait"]
   expected += signal_rows(corridor.signal_names(), columns)
   expected += ["", "Journey Today"]
   expected += journey_rows(columns)
+  expected += period_table(corridor, "Today", columns)
   expect plain_lines(summary(forecast.run(corridor, []))) == expected
 }
 
-test "each figure in a comparison is the model's" (departure: Small, blocks: Blocks) {
-  corridor = model.corridor_of(departure, blocks)
+fn expect_comparison(corridor: Corridor, blocks: Blocks) {
   columns = [model.journeys(corridor, []), model.journeys(corridor, corridor.candidates)]
   ends = columns.map(all => all.sum(bus => bus.odds * bus.now))
   saving =
@@ -68,6 +105,7 @@ test "each figure in a comparison is the model's" (departure: Small, blocks: Blo
   expected += journey_rows(columns)
   expected += ["", "Signal Green held Cross green At worst Minimum"]
   expected += extension_rows(blocks, columns[1])
+  expected += period_table(corridor, "Today Equipped Saving Rider time saved", columns)
 
   report = comparison(forecast.run(corridor, []), forecast.run(corridor, corridor.candidates))
   expect plain_lines(report) == expected
@@ -87,4 +125,24 @@ test "a signal's name can't add a line to a report, or control the terminal" {
   report = recommendation(forecast.run(corridor, []), [forecast.run(corridor, [name])], 1)
   expect not report.contains("\u{1b}")
   expect report.count("A\u{fffd}[2J\u{fffd}B") == 4
+}
+
+test "a period's name can't either" {
+  period = Period { name: "A\u{1b}[2J\nB", first: 0, last: 0, riders: 1 }
+  report = summary(forecast.run(Corridor { timetable: [period], route: [] }, []))
+  expect plain_lines(report).last_items(2)
+    == ["A\u{fffd}[2J\u{fffd}B 1 1 0.00 s", "Overall 1 1 0.00 s"]
+}
+
+test "riders are counted beyond 64 bits, and their hours come from the exact saving" {
+  // Only the last of each period's three buses is saved a wait, of 30 s.
+  peak = Period { name: "Peak", first: 28, last: 30, riders: Int.max_value() }
+  quiet = Period { ..peak, name: "Quiet", riders: 1 }
+  corridor = Corridor { timetable: [peak, quiet], route: [light("A", 0, 30)] }
+  report = comparison(forecast.run(corridor, []), forecast.run(corridor, ["A"]))
+  expect plain_lines(report).last_items(3) == [
+    "Peak 3 9223372036854775807 10.00 s 0.00 s 10.00 s 25620477880152155.02 h",
+    "Quiet 3 1 10.00 s 0.00 s 10.00 s <0.01 h",
+    "Overall 6 9223372036854775808 10.00 s 0.00 s 10.00 s 25620477880152155.02 h",
+  ]
 }

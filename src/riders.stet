@@ -56,3 +56,8 @@ fn end_of(departure: Seconds, route: [Step], equipped: [Name]) -> Spread {
   for step in route { position = position.after(step, equipped) }
   position
 }
+
+// What a saving of this many seconds each comes to for all of these riders, in hours.
+pub fn hours_saved(riders: Integer, saving: Fraction) -> Fraction {
+  saving.times(Fraction(copy riders, Integer.from_int(3600)))
+}

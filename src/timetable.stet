@@ -32,6 +32,12 @@ pub fn Period.latest_departure(self) -> Seconds { @last - (@last - @first) % @in
 // A departure that's in two periods counts twice.
 pub fn departure_count(periods: [Period]) -> Int { periods.sum(period => period.departure_count()) }
 
+pub fn rider_count(periods: [Period]) -> Integer {
+  var total = Integer.from_int(0)
+  for period in periods { total = total.add_int(period.riders) }
+  total
+}
+
 pub spec fn Period.exact_departures(self) -> [Int] {
   range_list(0, (@last - @first) / @interval + 1).map(index => @first + index * @interval)
 }
