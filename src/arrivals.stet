@@ -4,7 +4,7 @@ import csv
 import printf
 import ./forecast { Forecast }
 import ./fraction { Fraction }
-import ./spread { Spread }
+import ./spread { Pool, Spread }
 
 const places = 9
 
@@ -14,11 +14,28 @@ pub fn as_csv(forecast: Forecast) -> Text {
   writer.write_row(["point", "name", "second", "chance", "ways", "out_of"])
   for junction in forecast.junctions {
     name = printf.replace_control_chars(junction.signal.name)
-    write_point(edit writer, "signal", name, junction.arrivals)
+    write_point(edit writer, "signal", name, as_listed(forecast, junction.arrivals))
   }
 
-  write_point(edit writer, "end", "", forecast.end)
+  write_point(edit writer, "end", "", as_listed(forecast, forecast.end))
   writer.take_text()
+}
+
+// A timetable's ways are made as small as they can be. Those of a single departure are left as the
+// stops' odds give them.
+fn as_listed(forecast: Forecast, arrivals: Spread) -> Spread {
+  if forecast.corridor.timetable is none { return arrivals }
+
+  var common = big.Nat.zero()
+  for _, ways in arrivals.ways { common = common.gcd(ways.magnitude) }
+
+  factor = common.to_integer()
+  var reduced = Pool()
+  for second, ways in arrivals.ways {
+    reduced.add(Spread.certain(second), fraction.divide(ways, factor))
+  }
+
+  reduced.finish()
 }
 
 fn write_point(edit writer: csv.Writer, point: Str, name: Str, arrivals: Spread) {

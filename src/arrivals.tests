@@ -1,14 +1,27 @@
-import ./corridor { Corridor }
+import ./corridor { Corridor, Delay, Stop }
 import ./forecast
-import ./model { Blocks, Small }
+import ./model { Blocks, FewBlocks, Services, Small }
+import ./timetable { Period }
 
 test "the printed chances total exactly one at every point" (departure: Small, blocks: Blocks) {
-  corridor = model.corridor_of(departure, blocks)
+  expect_totals(model.corridor_of(departure, blocks))
+}
+
+test "they do for a timetable too" (services: Services, blocks: FewBlocks) {
+  expect_totals(model.timetabled(services, blocks))
+}
+
+// The cells of each point's rows, by its name.
+fn rows_by_point(corridor: Corridor) -> Map<Text, List<List<Text>>> {
   lines = as_csv(forecast.run(corridor, corridor.candidates))
     .lines()
     .map(line => line.split(',').map(cell => Text(cell)))
-  points = lines[1..].group_by(cells => cells[1])
-  expect points.size == blocks.size + 1
+  lines[1..].group_by(cells => cells[1])
+}
+
+fn expect_totals(corridor: Corridor) {
+  points = rows_by_point(corridor)
+  expect points.size == corridor.signal_names().size + 1
 
   for _, rows in points {
     out_of = number(rows[0][5])
@@ -20,6 +33,37 @@ test "the printed chances total exactly one at every point" (departure: Small, b
       expect error.abs() < out_of
     }
   }
+}
+
+test "a timetable's chances are the model's, with the smallest out_of" (
+  services: Services,
+  blocks: FewBlocks,
+) {
+  corridor = model.timetabled(services, blocks)
+  all = model.journeys(corridor, corridor.candidates)
+  for at, rows in rows_by_point(corridor).values() {
+    var common = 0
+    for cells in rows {
+      odds = all.sum(bus => {
+        reached = if at < blocks.size { bus.visits[at].arrival } else { bus.now }
+        if reached == number(cells[2]) { bus.odds } else { 0 }
+      })
+
+      expect number(cells[4]) * all.sum(bus => bus.odds) == odds * number(cells[5])
+      common = common.gcd(number(cells[4]))
+    }
+
+    expect common == 1
+  }
+}
+
+test "only a timetable's ways are reduced, even if it has one departure" {
+  stop = Stop { name: "Marly", delays: [Delay { seconds: 4, odds: 6 }] }
+  single = Corridor { departure: 5, route: [:stop(stop)] }
+  period = Period { name: "Dawn", first: 5, last: 5, riders: 10 }
+  timetabled = Corridor { timetable: [period], route: single.route }
+  expect as_csv(forecast.run(single, [])).lines()[1] == "end,,9,1.000000000,6,6"
+  expect as_csv(forecast.run(timetabled, [])).lines()[1] == "end,,9,1.000000000,1,1"
 }
 
 test "a signal's name can't add a row or a column, or run in a spreadsheet" {

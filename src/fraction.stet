@@ -65,6 +65,7 @@ pub fn decimal_text(units: Integer, places: Size) -> Text {
   "{digits[..point]}.{digits[point..]}"
 }
 
-fn divide(dividend: Integer, divisor: Integer) -> Integer {
+// Rounds to the nearest, so it's exact for a divisor that goes evenly.
+pub fn divide(dividend: Integer, divisor: Integer) -> Integer {
   dividend.div_rounded(divisor, :half_up) else panic("a denominator isn't 0")
 }

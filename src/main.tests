@@ -388,6 +388,27 @@ test "a plan that saves a timetable nothing shows only today's periods" with sce
   })
 }
 
+test "arrivals counts a departure in each period that has it" with scenarios {
+  input = with_timetable(corridor_json, [
+    Period { name: "Local", first: 0, last: 7, interval: 7, riders: 40 },
+    Period { name: "Express", first: 7, last: 7, riders: 20 },
+  ])
+
+  with_tool(() => {
+    expect run_command("arrivals - --equip A", input: input) == printed("""
+      point,name,second,chance,ways,out_of
+      signal,A,25,0.083333333,1,12
+      signal,A,32,0.416666667,5,12
+      signal,A,39,0.500000000,6,12
+      signal,B,45,0.083333333,1,12
+      signal,B,52,0.416666667,5,12
+      signal,B,80,0.500000000,6,12
+      end,,45,0.083333333,1,12
+      end,,85,0.916666667,11,12
+      """)
+  })
+}
+
 test "a mistake in a timetable has exit code 1" with scenarios {
   both = peak_and_night.replace(`"timetable"`, `"departure": 0, "timetable"`)
   forever = `{"name": "Forever", "first": 0, "last": 9223372036854775807, "riders": 1}`

@@ -190,7 +190,7 @@ pub fn Pool.new() -> Pool { Pool { ways: Map(), out_of: Integer.from_int(0) } }
 
 // Each of the spread's ways counts `weight` times.
 pub fn Pool.add(edit self, spread: Spread, weight: Integer) {
-  proved require weight.value() > 0
+  require weight.sign() > 0
 
   for second, ways in spread.ways { add_ways(edit @ways, second, ways.mul(weight)) }
   @out_of = @out_of.add(spread.out_of.mul(weight))
