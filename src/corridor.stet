@@ -96,6 +96,8 @@ pub type Problem =
   | unknown_signal(Text)
   | repeated_choice(Text)
   | repeated_period(Text)
+  | unknown_period(Text)
+  | no_timetable(period: Text)
   | no_candidates
   | too_many_departures
   | too_long
@@ -109,6 +111,8 @@ pub fn Problem.message(self) -> Text {
     :unknown_signal(name) => "the route has no signal named \"{name}\""
     :repeated_choice(name) => "\"{name}\" is listed twice"
     :repeated_period(name) => "two periods are named \"{name}\""
+    :unknown_period(name) => "the timetable has no period named \"{name}\""
+    :no_timetable(name) => "the corridor has no timetable, so it has no period named \"{name}\""
     :no_candidates => "the corridor lists no candidates to choose from"
     :too_many_departures => "the timetable has more than {max_departures.with_commas()} departures"
     :too_long => "the journey could end after second {Int.max_value()}"
@@ -149,6 +153,23 @@ pub fn Corridor.check_choice(self, names: [Name]) {
   if first_repeat(names) is some(name) { fail Problem.repeated_choice(name) }
 }
 
+// The corridor as if its file had only the periods with these names. With no names, it has them
+// all.
+pub fn Corridor.only_periods(self, names: [Text]) -> Corridor {
+  claim if succeeds { result.route == @route and result.candidates == @candidates }
+
+  first = names.first() else return self
+  periods = @timetable else fail Problem.no_timetable(first)
+  known = Set.of(periods.map(period => Text(period.name)))
+  for name in names {
+    if not known.has(name) { fail Problem.unknown_period(name) }
+  }
+
+  if first_repeat(names) is some(name) { fail Problem.repeated_choice(name) }
+  wanted = Set.of(names)
+  Corridor { ..self, timetable: periods.filter(period => wanted.has(period.name)) }
+}
+
 pub fn Corridor.signal_names(self) -> List<Name> {
   claim result == signals_in(@route)
 
@@ -175,10 +196,10 @@ fn Step.longest_delay(self) -> Seconds {
   }
 }
 
-fn first_repeat(names: [Name]) -> Name? {
+fn first_repeat(names: [Text]) -> Text? {
   claim (result is none) == names.all_distinct(name => name)
 
-  var seen = Set<Name>()
+  var seen = Set<Text>()
   for name in names {
     if not seen.add(name) { return name }
   }

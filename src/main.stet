@@ -18,19 +18,21 @@ type Command =
 type Count = Int where it >= 1
 
 data Budget {
-  junctions: Count,  // equip at most this many
+  junctions: Count,     // equip at most this many
+  periods: List<Text>,  // answer for only this period of the timetable
 }
 
 data Equipment {
-  equip: List<Name>,  // let this signal hold its green
+  equip: List<Name>,    // let this signal hold its green
+  periods: List<Text>,  // answer for only this period of the timetable
 }
 
 Command is cli.Cli
-Budget is cli.Cli { junctions as "-n --junctions N" }
-Equipment is cli.Cli { equip as "-e --equip SIGNAL" }
+Budget is cli.Cli { junctions as "-n --junctions N", periods as "--period NAME" }
+Equipment is cli.Cli { equip as "-e --equip SIGNAL", periods as "--period NAME" }
 
-fn load(file: cli.FileOrDash) -> Corridor {
-  corridor.read(io.reader_or_stdin(file.path()).read_all())
+fn load(file: cli.FileOrDash, periods: [Text]) -> Corridor {
+  corridor.read(io.reader_or_stdin(file.path()).read_all()).only_periods(periods)
 }
 
 fn plan_report(road: Corridor, budget: Count) -> Text {
@@ -57,9 +59,9 @@ fn arrivals_report(road: Corridor, equipped: [Name]) -> Text {
 
 fn run(command: Command) -> Text {
   match command {
-    :plan(file, budget) => plan_report(load(file), budget.junctions)
-    :forecast(file, options) => forecast_report(load(file), options.equip)
-    :arrivals(file, options) => arrivals_report(load(file), options.equip)
+    :plan(file, budget) => plan_report(load(file, budget.periods), budget.junctions)
+    :forecast(file, options) => forecast_report(load(file, options.periods), options.equip)
+    :arrivals(file, options) => arrivals_report(load(file, options.periods), options.equip)
   }
 }
 

@@ -2,7 +2,7 @@
 import json
 import server/scenarios { CommandResult, run_command }
 import ./corridor { Delay, Step }
-import ./model { Blocks, Small, light }
+import ./model { Blocks, FewBlocks, Services, Small, light }
 import ./signal { Seconds }
 import ./timetable { Period, Timetable }
 
@@ -418,4 +418,98 @@ test "a mistake in a timetable has exit code 1" with scenarios {
     expect run_command("forecast -", input: "\{\"timetable\": [{forever}], \"route\": []}")
       == refused(1, `line 1: "timetable[0]": has more than 100,000 departures`)
   })
+}
+
+test "plan can answer for one part of the day" with scenarios {
+  with_tool(() => {
+    expect run_command("plan - -n 2 --period Night", input: peak_and_night) == printed("""
+      Best choice of up to 2 junctions  Junctions  Mean saving
+      A                                         1      10.00 s
+      Equipping more of the candidates, up to 2, saves nothing further.
+
+      Equipping A saves 10.00 s on the mean journey.
+
+      Signal  Stop chance  Equipped  Mean wait  Equipped
+      A            100.0%      0.0%    28.00 s    0.00 s
+      B              0.0%    100.0%     0.00 s   18.00 s
+
+      Journey       Today  Equipped
+      Mean        58.00 s   48.00 s
+      Fastest        58 s      48 s
+      Median         58 s      48 s
+      95% within     58 s      48 s
+      Slowest        58 s      48 s
+
+      Signal  Green held  Cross green  At worst  Minimum
+      A           100.0%         24 s      21 s     18 s
+
+      Period   Departures  Riders    Today  Equipped   Saving  Rider time saved
+      Night             1     100  58.00 s   48.00 s  10.00 s            0.28 h
+      Overall           1     100  58.00 s   48.00 s  10.00 s            0.28 h
+      """)
+  })
+}
+
+test "each command answers as if the file had only the chosen periods" with scenarios {
+  dawn = Period { name: "Dawn", first: 0, last: 9, riders: 3 }
+  noon = Period { name: "Noon", first: 5, last: 50, interval: 7, riders: 50 }
+  dusk = Period { name: "Dusk", first: 70, last: 72, riders: 8 }
+  whole = with_timetable(corridor_json, [dawn, noon, dusk])
+  command = each("plan - -n 2", "forecast -", "forecast - -e B", "arrivals - -e A")
+  with_tool(() => {
+    expected = run_command(command, input: with_timetable(corridor_json, [dawn, dusk]))
+    expect expected.exit_code == 0
+    expect run_command("{command} --period Dusk --period Dawn", input: whole) == expected
+  })
+}
+
+test "a period has to be in the timetable, and be listed once" with scenarios {
+  command = each("plan - -n 1", "forecast -", "arrivals -")
+  with_tool(() => {
+    for name in ["Sunday", "night", "Night ", "Overall", ""] {
+      expect run_command("{command} --period Peak --period '{name}'", input: peak_and_night)
+        == refused(1, "the timetable has no period named \"{name}\"")
+    }
+
+    expect run_command("{command} --period Night --period Night", input: peak_and_night)
+      == refused(1, `"Night" is listed twice`)
+    expect run_command("{command} --period Departure", input: corridor_json)
+      == refused(1, `the corridor has no timetable, so it has no period named "Departure"`)
+  })
+}
+
+test "a mistake in a period that isn't chosen still gets the file refused" with scenarios {
+  endless = peak_and_night.replace(`"last": 622`, `"last": 100620`)
+  late = peak_and_night.replace("622", "9223372036854775807")
+  with_tool(() => {
+    expect run_command("forecast - --period Peak", input: endless)
+      == refused(1, "the timetable has more than 100,000 departures")
+    expect run_command("forecast - --period Peak", input: late)
+      == refused(1, "the journey could end after second 9223372036854775807")
+  })
+}
+
+test "moving a period by whole cycles changes no plan, since no wait to leave is journey time" (
+  services: Services,
+  blocks: FewBlocks,
+) {
+  var early = model.timetabled(services, blocks)
+  early.route.push(light("Last", 0, 30))
+  early.candidates = early.signal_names()
+
+  var common_cycle = 1
+  for step in early.route {
+    if step is :signal(signal) { common_cycle *= signal.cycle }
+  }
+
+  var periods = early.periods()
+  shift = (Int.max_value() - 1000) / common_cycle * common_cycle
+  periods[0] = Period {
+    ..periods[0],
+    first: periods[0].first + shift,
+    last: periods[0].last + shift,
+  }
+
+  late = corridor.read(json.encode(Corridor { ..early, timetable: periods }))
+  expect plan_report(late, 3) == plan_report(early, 3)
 }
