@@ -1,5 +1,6 @@
 // One rider, drawn from a whole timetable: when their bus leaves, and how long their journey takes.
 import big { Integer }
+import parallel
 import ./corridor { Step }
 import ./fraction { Fraction }
 import ./signal { Name, Seconds }
@@ -39,13 +40,19 @@ pub fn journey_times(periods: [Period], route: [Step], equipped: [Name]) -> Jour
   JourneyTimes { overall: overall.finish(), period_means }
 }
 
+// Enough departures to keep every core busy, and few enough to hold their spreads at once.
+const batch_size = 512
+
 fn pooled_times(departures: [Seconds], route: [Step], equipped: [Name]) -> Spread {
   require departures.size > 0
 
   one = Integer.from_int(1)
-  var pool = Pool()
-  for departure in departures {
-    pool.add(end_of(departure, route, equipped).since(departure), one)
+  var pool = Pool(), done: Size = 0
+  while done < departures.size {
+    batch = departures[done..].first_items(batch_size)
+    each_bus = parallel.map(batch, departure => end_of(departure, route, equipped).since(departure))
+    for times in each_bus { pool.add(times, one) }
+    done += batch.size
   }
 
   pool.finish()
