@@ -2,8 +2,10 @@
 import ./corridor { Corridor, Step, has_distinct_signals, signals_in }
 import ./journeys { Measure, tally, tally_riders }
 import ./signal { Name }
+import ./weighting
 
 // The mean second at which a rider ends the route, times a factor that no choice changes.
+// By `weighting.sooner_is_shorter`, a choice lowers this by just the journey time that it saves.
 pub spec fn total_time(corridor: Corridor, equipped: [Name]) -> Int {
   tally_riders(corridor.route, equipped, corridor.periods(), :end_second)
 }
@@ -58,6 +60,9 @@ pub proof fn picked_is_as_good(corridor: Corridor, budget: Int, choice: [Name]) 
   } by {
     same_journeys(corridor.route, ordered, choice, second, :end_second)
   }
+
+  weighting.no_more_for_riders(corridor.route, ordered, choice, corridor.periods(), :end_second)
+  weighting.no_more_for_riders(corridor.route, choice, ordered, corridor.periods(), :end_second)
 }
 
 // A choice matters only by which of the signals it equips, and not by their order in its list.

@@ -29,6 +29,8 @@ pub Corridor is Json { null_is_none = false }
 
 // A single departure is a period with one bus and one rider.
 pub fn Corridor.periods(self) -> Timetable {
+  claim if @timetable is some(periods) { result == periods }
+
   if @timetable is some(periods) { return periods }
   departure = @departure else panic("a corridor has a departure or a timetable")
   [Period { name: "Departure", first: departure, last: departure, riders: 1 }]
@@ -124,6 +126,8 @@ pub fn read(source: [u8]) -> Corridor {
     has_distinct_signals(result.route) and result.is_choice(result.candidates)
   }
 
+  claim if succeeds { are_allowed(result.periods()) }
+
   text = source.utf8() else fail Problem.not_utf8
   corridor = json.decode_strict<Corridor>(text) catch error {
     fail Problem.malformed(error, error.offset.map(at => scan.position(text, at).line))
@@ -136,7 +140,15 @@ pub fn read(source: [u8]) -> Corridor {
   corridor
 }
 
+// Whether the periods' names differ, and they have no more departures than the limit.
+pub spec fn are_allowed(periods: [Period]) -> Bool {
+  periods.all_distinct(period => period.name)
+    and periods.sum(period => period.departure_count()) <= max_departures
+}
+
 fn check_periods(periods: [Period]) {
+  claim succeeds == are_allowed(periods)
+
   names = periods.map(period => period.name)
   if first_repeat(names) is some(name) { fail Problem.repeated_period(name) }
   if timetable.departure_count(periods) > max_departures { fail Problem.too_many_departures }
@@ -157,6 +169,17 @@ pub fn Corridor.check_choice(self, names: [Name]) {
 // all.
 pub fn Corridor.only_periods(self, names: [Text]) -> Corridor {
   claim if succeeds { result.route == @route and result.candidates == @candidates }
+  claim if names.is_empty() { succeeds and result == self }
+  claim if not names.is_empty() and @timetable is none { fails }
+  claim if not names.is_empty() and @timetable is some(periods) {
+    succeeds
+        == (names.all_distinct(name => name) and every name in names {
+          any period in periods { period.name == name }
+        })
+      and if succeeds {
+        result.timetable is some(kept) and kept == periods.filter(period => names.has(period.name))
+      }
+  }
 
   first = names.first() else return self
   periods = @timetable else fail Problem.no_timetable(first)

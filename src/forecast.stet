@@ -1,11 +1,12 @@
 // The whole journey, with some of the signals equipped.
 import ./corridor { Corridor, Step }
 import ./fraction { Fraction }
-import ./journeys { Measure, tally_riders }
+import ./journeys { Measure, tally_riders, time_riders }
 import ./riders { JourneyTimes }
 import ./signal { Crossing, Name, Seconds, Signal }
 import ./spread { Spread, onward }
 import ./timetable { Period }
+import ./weighting
 
 // A signal on the route, and when the bus gets there.
 pub data Junction { signal: Signal, is_equipped: Bool, arrivals: Spread }
@@ -79,9 +80,13 @@ pub fn Forecast.equipped_names(self) -> List<Name> {
 
 // This is slow for a long timetable, so it's worked out only for the forecasts that show it.
 pub fn Forecast.journey_times(self) -> JourneyTimes {
+  claim result.is_exact(@corridor.route, @equipped, @corridor.periods())
+
   if @corridor.departure is some(departure) {
     overall = @end.since(departure)
-    return JourneyTimes { overall, period_means: [overall.mean(time => time)] }
+    proof weighting.one_departure(@corridor, departure, @corridor.route, @equipped)
+    proof spread.sums_agree(@end)
+    return JourneyTimes { overall, period_means: [riders.mean_time(overall)] }
   }
 
   riders.journey_times(@corridor.periods(), @corridor.route, @equipped)
@@ -90,20 +95,39 @@ pub fn Forecast.journey_times(self) -> JourneyTimes {
 // This is measured only at the end of the route, so a gain that a later light takes back is no part
 // of it. Both forecasts have the same departures, so those cancel out.
 pub fn saving(unequipped: Forecast, equipped: Forecast) -> Fraction {
-  unequipped.end.mean(second => second).minus(equipped.end.mean(second => second))
+  spec route = unequipped.corridor.route
+  spec periods = unequipped.corridor.periods()
+  spec fewer = unequipped.equipped
+  spec more = equipped.equipped
+
+  // It's exactly how much shorter the riders' journeys are, on average.
+  claim if equipped.corridor == unequipped.corridor {
+    result.numerator.value() * time_riders(route, fewer, periods, :count)
+      == result.denominator.value() * (
+        time_riders(route, fewer, periods, :duration) - time_riders(route, more, periods, :duration)
+      )
+  }
+
+  // Equipping more junctions never makes it negative.
+  claim if equipped.corridor == unequipped.corridor and every name in fewer { more.has(name) } {
+    result.numerator.value() >= 0
+  }
+
+  proof weighting.same_count(route, fewer, fewer, periods)
+  proof weighting.same_count(route, more, fewer, periods)
+  proof weighting.sooner_is_shorter(route, fewer, more, periods)
+  proof weighting.never_later(route, more, fewer, periods)
+  unequipped.mean_end().minus(equipped.mean_end())
 }
 
-// A saving is exactly how much sooner the riders arrive, on average, and it's never negative.
-pub proof fn saving_is_end_to_end(corridor: Corridor, equipped: [Name]) {
-  spec saved = saving(run(corridor, []), run(corridor, equipped))
-  spec periods = corridor.periods()
+fn Forecast.mean_end(self) -> Fraction {
+  spec periods = @corridor.periods()
+  claim result.numerator.value() == tally_riders(@corridor.route, @equipped, periods, :end_second)
+  claim result.denominator.value() == tally_riders(@corridor.route, @equipped, periods, :count)
 
-  claim saved.numerator.value() * tally_riders(corridor.route, [], periods, :count)
-    == saved.denominator.value() * (
-      tally_riders(corridor.route, [], periods, :end_second)
-        - tally_riders(corridor.route, equipped, periods, :end_second)
-    )
-  claim saved.numerator.value() >= 0
+  proof spread.exact_sum(@end, @corridor.route, @equipped, periods, :end_second)
+  proof spread.exact_sum(@end, @corridor.route, @equipped, periods, :count)
+  @end.mean(second => second)
 }
 
 pub fn Junction.stop_chance(self) -> Fraction {

@@ -11,6 +11,7 @@ pub spec type Measure =
   | ends_by(Int)                         // 1 if it ends no later than this second
   | ends_after(Int)                      // 1 if it ends later than this second
   | end_second                           // the second itself
+  | time_since(Int)                      // how long after this second it ends
   | stops_at(Signal, is_equipped: Bool)  // 1 if this light then stops the bus
   | wait_at(Signal, is_equipped: Bool)   // how long the bus then stands there
   | held_at(Signal, is_equipped: Bool)   // 1 if it then gets through only by an extension
@@ -22,6 +23,7 @@ pub spec fn Measure.of(self, second: Int) -> Int {
     :ends_by(deadline) => if second <= deadline { 1 } else { 0 }
     :ends_after(deadline) => if second > deadline { 1 } else { 0 }
     :end_second => second
+    :time_since(start) => second - start
     :stops_at(light, is_equipped) => if light.stops(second, is_equipped) { 1 } else { 0 }
     :wait_at(light, is_equipped) => light.leaving(second, is_equipped) - second
     :held_at(light, is_equipped) => if light.holds_beyond(0, second, is_equipped) { 1 } else { 0 }
@@ -76,6 +78,31 @@ pub spec fn tally_riders(
 ) -> Int {
   periods.sum(period => {
     period.weight_in(periods) * tally_each(period.exact_departures(), steps, equipped, measure)
+  })
+}
+
+// Something to measure about how long a journey takes.
+pub spec type Timing =
+  | count        // 1 for every journey
+  | within(Int)  // 1 if it takes no longer than this
+  | duration     // the time that it takes
+
+pub spec fn Timing.from(self, departure: Int) -> Measure {
+  match self {
+    :count => :count
+    :within(limit) => :ends_by(departure + limit)
+    :duration => :time_since(departure)
+  }
+}
+
+// These are `tally_each` and `tally_riders`, with each journey timed from its own departure.
+pub spec fn time_each(departures: [Int], steps: [Step], equipped: [Name], timing: Timing) -> Int {
+  departures.sum(departure => tally(steps, equipped, departure, timing.from(departure)))
+}
+
+pub spec fn time_riders(steps: [Step], equipped: [Name], periods: [Period], timing: Timing) -> Int {
+  periods.sum(period => {
+    period.weight_in(periods) * time_each(period.exact_departures(), steps, equipped, timing)
   })
 }
 

@@ -2,7 +2,7 @@
 import big { Integer }
 import ./corridor { Delay, Step }
 import ./fraction { Fraction }
-import ./journeys { Measure, tally, tally_after, tally_riders }
+import ./journeys { Measure, Timing, tally, tally_after, tally_riders }
 import ./signal { Name, Seconds }
 import ./timetable { Period }
 
@@ -177,8 +177,19 @@ proof fn one_second_grows(
 
 // The same chances, with the seconds counted from `start`, which none of them is before.
 pub fn Spread.since(self, start: Seconds) -> Spread {
+  claim every timing: Timing { result.sum_of(timing.from(0)) == @sum_of(timing.from(start)) }
+
   var shifted = Map<Seconds, Integer>()
-  for second, ways in @ways { add_ways(edit shifted, second - start, ways) }
+  for at in 0..@ways.size {
+    invariant total(shifted) == @ways.entry_list()[..at].sum(entry => entry.value.value())
+    invariant every timing: Timing {
+      onward(shifted.entry_list(), [], [], timing.from(0))
+        == onward(@ways.entry_list()[..at], [], [], timing.from(start))
+    }
+
+    add_ways(edit shifted, @ways.key_at(at) - start, @ways.value_at(at))
+  }
+
   Spread { ways: shifted, out_of: @out_of }
 }
 
@@ -192,12 +203,32 @@ pub fn Pool.new() -> Pool { Pool { ways: Map(), out_of: Integer.from_int(0) } }
 pub fn Pool.add(edit self, spread: Spread, weight: Integer) {
   require weight.sign() > 0
 
-  for second, ways in spread.ways { add_ways(edit @ways, second, ways.mul(weight)) }
+  claim @out_of.value() == old @out_of.value() + weight.value() * spread.out_of.value()
+  claim every steps: List<Step>, equipped: List<Name>, measure: Measure {
+    onward(@ways.entry_list(), steps, equipped, measure)
+      == onward((old @ways).entry_list(), steps, equipped, measure)
+        + weight.value() * onward(spread.ways.entry_list(), steps, equipped, measure)
+  }
+
+  for at in 0..spread.ways.size {
+    invariant total(@ways)
+      == total(old @ways)
+        + weight.value() * spread.ways.entry_list()[..at].sum(entry => entry.value.value())
+    invariant every steps: List<Step>, equipped: List<Name>, measure: Measure {
+      onward(@ways.entry_list(), steps, equipped, measure)
+        == onward((old @ways).entry_list(), steps, equipped, measure)
+          + weight.value() * onward(spread.ways.entry_list()[..at], steps, equipped, measure)
+    }
+
+    add_ways(edit @ways, spread.ways.key_at(at), spread.ways.value_at(at).mul(weight))
+  }
+
   @out_of = @out_of.add(spread.out_of.mul(weight))
 }
 
 pub fn Pool.finish(take self) -> Spread {
   require @out_of.sign() > 0
+  claim identical(result.ways, old @ways) and result.out_of == old @out_of
 
   Spread { ways: take @ways, out_of: take @out_of }
 }
@@ -205,6 +236,14 @@ pub fn Pool.finish(take self) -> Spread {
 // Adds up `measure` over these seconds, each multiplied by its ways.
 pub spec fn Spread.sum_of(self, measure: Measure) -> Int {
   @ways.entry_list().sum(entry => entry.value.value() * measure.of(entry.key))
+}
+
+pub proof fn sums_agree(spread: Spread) {
+  claim every equipped: List<Name>, measure: Measure {
+    onward(spread.ways.entry_list(), [], equipped, measure) == spread.sum_of(measure)
+  }
+
+  claim spread.sum_of(:count) == spread.out_of.value()
 }
 
 pub spec fn Spread.has_mean(self, measure: Measure, mean: Fraction) -> Bool {

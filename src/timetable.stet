@@ -24,10 +24,16 @@ pub Period is Json { interval as "every" }
 pub fn Period.departure_count(self) -> Size { (@last - @first) / @interval + 1 }
 
 pub fn Period.departures(self) -> List<Seconds> {
+  claim result == @exact_departures() and result.size == @departure_count()
+
   List.filled_by(@departure_count(), index => @first + index * @interval)
 }
 
-pub fn Period.latest_departure(self) -> Seconds { @last - (@last - @first) % @interval }
+pub fn Period.latest_departure(self) -> Seconds {
+  claim result == @exact_departures().last()
+
+  @last - (@last - @first) % @interval
+}
 
 // A departure that's in two periods counts twice.
 pub fn departure_count(periods: [Period]) -> Int { periods.sum(period => period.departure_count()) }
@@ -48,6 +54,8 @@ pub spec fn Period.weight_in(self, periods: [Period]) -> Int {
 }
 
 pub spec fn exact_parts(periods: [Period]) -> Int {
+  claim result > 0
+
   period = periods.last() else return 1
   parts = exact_parts(periods[..periods.size - 1])
   if parts % period.departure_count() == 0 { parts } else { parts * period.departure_count() }
@@ -56,6 +64,9 @@ pub spec fn exact_parts(periods: [Period]) -> Int {
 // How much each departure counts, for each period. A bus may carry a fraction of a rider, so these
 // are its riders times a factor that makes them all whole.
 pub fn weights(periods: [Period]) -> List<Integer> {
+  claim result.size == periods.size
+  claim every at, weight in result { weight.value() == periods[at].weight_in(periods) }
+
   parts = parts_per_rider(periods)
   periods.map(period => divide(parts, period.departure_count()).quotient.mul_int(period.riders))
 }
@@ -63,8 +74,12 @@ pub fn weights(periods: [Period]) -> List<Integer> {
 // A multiple of each period's number of departures. It doesn't grow when a number repeats, so it
 // stays small even if there are thousands of periods.
 fn parts_per_rider(periods: [Period]) -> Integer {
+  claim result.value() == exact_parts(periods)
+
   var parts = Integer.from_int(1)
-  for period in periods {
+  for at, period in periods {
+    invariant parts.value() == exact_parts(periods[..at])
+
     count = period.departure_count()
     if not divide(parts, count).remainder.is_zero() { parts = parts.mul_int(count) }
   }
@@ -73,5 +88,68 @@ fn parts_per_rider(periods: [Period]) -> Integer {
 }
 
 fn divide(parts: Integer, count: Size) -> big.Division {
+  claim if parts.value() > 0 and count > 0 {
+    result.quotient.value() == parts.value() / count
+      and result.remainder.value() == parts.value() % count
+  }
+
   parts.div_rem_floor(Integer.from_int(count)) else panic("a period has a departure")
+}
+
+// A period has one bus in each second from `first` to `last` that's a whole number of intervals
+// after `first`, and no others.
+pub proof fn leaves_on_schedule(period: Period, second: Int) {
+  spec departures = period.exact_departures()
+
+  claim departures.has(second)
+    == (period.first <= second <= period.last and (second - period.first) % period.interval == 0)
+  claim every at in 1..departures.size { departures[at - 1] < departures[at] }
+  claim departures.size == period.departure_count()
+
+  index = (second - period.first) / period.interval
+  prove if period.first <= second <= period.last
+      and (second - period.first) % period.interval == 0 {
+    departures[index] == second
+  }
+}
+
+// A period's departures add up to exactly its riders, on the scale that all periods share. So no
+// rider is lost to rounding, and no departure is left out.
+pub proof fn no_rider_is_lost(periods: [Period], at: Int) {
+  require 0 <= at < periods.size
+
+  spec period = periods[at]
+  claim period.weight_in(periods) * period.departure_count() == period.riders * exact_parts(periods)
+  claim period.weight_in(periods) > 0
+
+  parts_divide(periods, at)
+}
+
+proof fn parts_divide(periods: [Period], at: Int) {
+  require 0 <= at < periods.size
+  claim exact_parts(periods) % periods[at].departure_count() == 0
+  decreases periods.size
+
+  before = periods[..periods.size - 1]
+  if at < before.size {
+    parts_divide(before, at)
+    multiple_divides(
+      exact_parts(before),
+      periods[before.size].departure_count(),
+      periods[at].departure_count(),
+    )
+  } else {
+    multiple_divides(
+      periods[at].departure_count(),
+      exact_parts(before),
+      periods[at].departure_count(),
+    )
+  }
+}
+
+proof fn multiple_divides(number: Int, factor: Int, divisor: Int) {
+  require number > 0, factor > 0, divisor > 0, number % divisor == 0
+  claim number * factor % divisor == 0
+
+  division_is_unique(number * factor, divisor, number / divisor * factor, 0)
 }
