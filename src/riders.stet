@@ -40,15 +40,7 @@ fn add_departures(edit pool: Pool, departures: [Seconds], weight: Integer) {
         + weight.value() * tally_each(departures, steps, equipped, measure)
   }
 
-  for at, departure in departures {
-    invariant every steps: List<Step>, equipped: List<Name>, measure: Measure {
-      onward(pool.ways.entry_list(), steps, equipped, measure)
-        == onward((old pool).ways.entry_list(), steps, equipped, measure)
-          + weight.value() * tally_each(departures[..at], steps, equipped, measure)
-    }
-
-    pool.add(Spread.certain(departure), weight)
-  }
+  for departure in departures { pool.add(Spread.certain(departure), weight) }
 }
 
 // These are seconds from the rider's own departure, and not seconds on the clock.

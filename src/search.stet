@@ -159,8 +159,10 @@ fn carry_forward(corridor: Corridor, cut: Size, most: Size) -> List<Head> {
 
   var heads: List<Head> = [Head { equipped: [], position: riders.start(corridor.periods()) }]
   for at, step in corridor.route[..cut] {
-    // Each head is true of the steps so far, and no way to equip those steps lacks one.
+    // Each head is true of the steps so far.
     invariant every head in heads { head.is_exact(corridor, at, at) }
+
+    // No way to equip those steps lacks a head.
     invariant has_every_head(heads, corridor, corridor.route[..at], most)
 
     spec undecided = heads

@@ -77,9 +77,7 @@ fn parts_per_rider(periods: [Period]) -> Integer {
   claim result.value() == exact_parts(periods)
 
   var parts = Integer.from_int(1)
-  for at, period in periods {
-    invariant parts.value() == exact_parts(periods[..at])
-
+  for period in periods {
     count = period.departure_count()
     if not divide(parts, count).remainder.is_zero() { parts = parts.mul_int(count) }
   }
@@ -131,25 +129,5 @@ proof fn parts_divide(periods: [Period], at: Int) {
   decreases periods.size
 
   before = periods[..periods.size - 1]
-  if at < before.size {
-    parts_divide(before, at)
-    multiple_divides(
-      exact_parts(before),
-      periods[before.size].departure_count(),
-      periods[at].departure_count(),
-    )
-  } else {
-    multiple_divides(
-      periods[at].departure_count(),
-      exact_parts(before),
-      periods[at].departure_count(),
-    )
-  }
-}
-
-proof fn multiple_divides(number: Int, factor: Int, divisor: Int) {
-  require number > 0, factor > 0, divisor > 0, number % divisor == 0
-  claim number * factor % divisor == 0
-
-  division_is_unique(number * factor, divisor, number / divisor * factor, 0)
+  if at < before.size { parts_divide(before, at) }
 }

@@ -21,7 +21,6 @@ pub proof fn one_departure(corridor: Corridor, departure: Int, steps: [Step], eq
         == tally(steps, equipped, departure, timing.from(departure))
   }
 
-  prove periods[0].exact_departures() == [departure]
   prove periods[0].weight_in(periods) == 1
 }
 
@@ -94,6 +93,8 @@ pub proof fn sooner_is_shorter(steps: [Step], one: [Name], other: [Name], period
       == tally(steps, one, second, :end_second) - tally(steps, other, second, :end_second)
   } by {
     time_is_end_less_start(steps, one, second, second)
+
+    // Both choices take off the same start, the same number of times.
     time_is_end_less_start(steps, other, second, second)
     journeys.same_count(steps, one, second, other, second)
   }
@@ -112,18 +113,6 @@ pub proof fn sooner_is_shorter(steps: [Step], one: [Name], other: [Name], period
       second => tally(steps, other, second, :end_second),
     )
   }
-
-  same_difference(
-    periods,
-    period => period.weight_in(periods)
-      * time_each(period.exact_departures(), steps, one, :duration),
-    period => period.weight_in(periods)
-      * time_each(period.exact_departures(), steps, other, :duration),
-    period => period.weight_in(periods)
-      * tally_each(period.exact_departures(), steps, one, :end_second),
-    period => period.weight_in(periods)
-      * tally_each(period.exact_departures(), steps, other, :end_second),
-  )
 }
 
 proof fn same_difference<T: Exact>(
