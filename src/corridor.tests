@@ -148,7 +148,9 @@ test "a timetable is too long only if its latest departure is" {
 }
 
 test "damaged input is read or refused, and never panics" (position: u16, new_byte: u8?) {
-  var input = copy example.bytes
+  periods = "{period_json("A", 7, 90, interval: 9)}, {period_json("B", 0, Int.max_value(), interval: 1 << 62)}"
+  timetabled = example.replace(`"departure": 5`, "\"timetable\": [{periods}]")
+  var input = copy each(Text(example), timetabled).bytes
   index = Int(position) % input.size
   if new_byte is some(byte) { input[index] = byte } else { input.truncate(index) }
   _ = read(input) catch problem {
