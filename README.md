@@ -1,38 +1,49 @@
 # Green Lights for the Bus
 
-Carries a bus's exact arrival-time odds through a corridor of signals and stops, and finds where
-holding a green light would save the most.
+Carries the exact arrival-time odds of a timetable's buses through a corridor of signals and stops,
+and finds where holding a green light would save their riders the most.
 
 Build it with `stet release -o out/green-lights`, and then:
 
-    out/green-lights plan examples/caracas.json --junctions 3
-    out/green-lights forecast examples/caracas.json
-    out/green-lights forecast examples/caracas.json --equip "Calle 34" --equip "Calle 63"
-    out/green-lights arrivals examples/caracas.json --equip "Calle 34"
+    out/green-lights plan examples/caracas-day.json --junctions 2
+    out/green-lights plan examples/caracas-day.json --junctions 2 --period "Morning peak"
+    out/green-lights forecast examples/caracas-day.json
+    out/green-lights forecast examples/caracas-day.json --equip "Calle 34" --equip "Calle 63"
+    out/green-lights arrivals examples/caracas-day.json --equip "Calle 34"
 
-- `plan` finds the candidates that shorten the mean journey most, and shows their forecast.
+- `plan` finds the candidates that shorten the riders' mean journey most, and shows their forecast.
+  It makes one choice for all the periods.
 - `forecast` shows the chance of stopping at each light and the journey times. With `--equip`, it
   sets them beside today's, and shows what the extensions cost each cross street.
-- `arrivals` lists, as CSV, the chance of reaching each signal and the route's end in each second.
-  The exact chance is `ways` divided by `out_of`, and `chance` is that to nine places.
+- `arrivals` lists, as CSV, the chance of reaching each signal and the route's end in each second of
+  the clock. The exact chance is `ways` divided by `out_of`, and `chance` is that to nine places.
+  For a timetable, each point's `out_of` is the smallest that keeps its `ways` whole.
+- With `--period NAME`, which can be repeated, each of them answers as if the file had only those
+  periods. The whole file still has to be valid.
 
-The example's figures are made up. Its plan begins as below: the bus gains 25 s at the first two
-lights, but later ones take most of that back.
+The example's figures are made up. Its plan begins and ends as below. "Rider time saved" is the
+riders times the exact saving.
 
-    Best choice of up to 3 junctions  Junctions  Mean saving
-    Calle 34                                  1       6.24 s
-    Calle 32 + Calle 34                       2       6.83 s
-    Equipping more of the candidates, up to 3, saves nothing further.
+    Best choice of up to 2 junctions  Junctions  Mean saving
+    Calle 45                                  1       3.26 s
+    Calle 45 + Calle 63                       2       6.50 s
 
-    Equipping Calle 32 + Calle 34 saves 6.83 s on the mean journey.
+    Equipping Calle 45 + Calle 63 saves 6.50 s on the mean journey.
+    ...
+    Period        Departures  Riders     Today  Equipped  Saving  Rider time saved
+    Morning peak        3600   12000  431.69 s  425.35 s  6.34 s           21.13 h
+    Midday               162   18000  430.69 s  423.91 s  6.78 s           33.89 h
+    Evening peak        7200   20000  431.69 s  425.35 s  6.34 s           35.22 h
+    Overall            10962   50000  431.33 s  424.84 s  6.50 s           90.24 h
 
-    Signal    Stop chance  Equipped  Mean wait  Equipped
-    Calle 32        20.0%      0.0%     8.20 s    0.00 s
-    Calle 34        55.0%     20.0%    24.85 s    7.60 s
-    Calle 45        25.0%     80.0%     8.62 s   23.94 s
+Every chance, mean and percentile is for one rider drawn from the whole timetable, whose journey is
+timed from their own bus's departure. Fastest, Slowest and At worst cover every departure.
 
-The exit code is 1 for a mistake in the corridor or in a signal's name, and 2 for a wrong option or
-a file that can't be read. It's 101 if the output can't be written.
+**Buses never meet.** Each runs alone, so none queues behind another, takes its riders, or uses a
+green that was held for it.
+
+The exit code is 1 for a mistake in the corridor or in the name of a signal or a period, and 2 for a
+wrong option or a file that can't be read. It's 101 if the output can't be written.
 
 ## The corridor
 A corridor is a JSON file, or `-` for standard input. Times are whole seconds, on one clock that
@@ -40,7 +51,10 @@ all the signals share, such as seconds since midnight.
 
 ```json
 {
-  "departure": 0,
+  "timetable": [
+    {"name": "Peak", "first": 25200, "last": 28799, "every": 180, "riders": 9000},
+    {"name": "Evening", "first": 68400, "last": 71999, "riders": 1500}
+  ],
   "candidates": ["A"],
   "route": [
     {"type": "stop", "name": "Portal",
@@ -54,21 +68,24 @@ all the signals share, such as seconds since midnight.
 
 | Field | Meaning |
 |-|-|
-| `departure` | When the bus begins the first step of the route |
-| `candidates` | The signals that `plan` may choose from. It's the only field that may be left out |
+| `timetable` | Periods with different names. They may overlap, and come in any order. They have at most 100,000 departures in all, and one that's in two periods counts in both |
+| `first`, `last`, `every` | Buses begin the route at `first`, and every `every` seconds after it, up to and including `last`. `every` may be left out, and is then 1, for a bus that may leave in any second |
+| `riders` | The whole period's total, shared equally among its departures |
+| `departure` | In place of `timetable`, the one second at which one bus begins the route |
+| `candidates` | The signals that `plan` may choose from. It may be left out |
 | `odds` | A whole number, relative to the stop's other delays: a percentage, or a count of buses |
 | `cycle`, `offset` | The bus's green begins at `offset`, and at every whole cycle before and after it |
 | `green`, `cross_green` | The bus's green and the cross street's. The rest of the cycle never changes |
 | `cross_min_green` | The least green that the cross street may be left |
 | `max_extension` | The longest that the bus's green may be held, if the cross street can spare it |
 
-Every answer is for a bus that leaves in exactly the second of `departure`, and the best junctions
-for one that leaves half a minute later may be quite different. To cover a range of starts, begin the
-route with a stop that has a delay for each second of that range. That wait then counts in the
-journey time, but not in a saving.
+With `departure`, as in examples/caracas.json, every answer is for exactly that second, and there's
+no table of periods. The best junctions for a bus that leaves half a minute later may be quite
+different, so use a timetable to decide what to buy.
 
 `plan` tries every combination, so keep the list of candidates short and the budget small. Nothing
-limits its time or memory. These rough figures are for four cores, and 60 delays at each stop:
+limits its time or memory. These rough figures are for four cores, one departure, and 60 delays
+at each stop:
 
 | Junctions | Candidates | Signals | Time | Memory |
 |-|-|-|-|-|
@@ -78,18 +95,37 @@ limits its time or memory. These rough figures are for four cores, and 60 delays
 | 5 | 40 | 40 | 45 s | 3.5 GB |
 | 24 | 24 | 40 | over 3 minutes | 0.7 GB |
 
+A timetable costs more, and most of all when its buses are minutes apart over a long time. These
+are for 5 junctions:
+
+| Route | Departures | Time | Memory |
+|-|-|-|-|
+| Caracas | 86,400, one in each second of a day | 2 s | 0.2 GB |
+| Caracas | 100,000, each in its own period | 8 s | 0.4 GB |
+| Caracas | 100,000, ten minutes apart | 55 s | 4.4 GB |
+| 20 candidates among 40 signals | 60, a minute apart | 4 s | 0.5 GB |
+| 20 candidates among 40 signals | 360, three minutes apart | 65 s | 6.7 GB |
+
 ## What's proved
-- An extension never cuts the cross street below its minimum green, or passes `max_extension`.
+- On every departure, an extension never cuts the cross street below its minimum green, or passes
+  `max_extension`.
 - The bus crosses only on green, and never waits at one. An equipped junction stops it only if no
   allowed extension would let it through.
 - Arrival chances total exactly one at every junction and at the end. Each second's chance is the
   one that following every combination of delays would give.
-- A saving is exactly the fall in the mean time to the end of the route, so seconds that a later
-  light takes back are no part of it.
-- Equipping more junctions never raises the mean journey, or the chance of missing any deadline.
-- No choice of candidates within the budget saves more than the one that the search recommends, and
-  every choice of fewer junctions saves less. Each smaller choice that it lists is the best of its
-  size too. If it lists none, no choice within the budget saves anything.
+- A period has just the departures that its `first`, `last` and `every` give. They share its riders
+  equally, and none is lost to rounding.
+- A timetable's chances, mean journey and saving are exactly those of its single departures,
+  weighted by riders. So is each period's own mean journey.
+- Each journey is timed from its own bus's departure. However late a bus leaves, its journey is no
+  longer than the travel times, the longest delay at each stop and a whole red at each light.
+- The overall saving is exactly the fall in the riders' mean time to the end of the route, so
+  seconds that a later light takes back are no part of it.
+- Equipping more junctions never raises the mean journey, or any departure's chance of missing a
+  deadline.
+- No choice of candidates within the budget saves the riders more than the one that the search
+  recommends, and every choice of fewer junctions saves less. Each smaller choice that it lists is
+  the best of its size too. If it lists none, no choice within the budget saves anything.
 - Each light's stop chance, mean wait and chance of a held green are exactly those that following
   every combination of delays would give.
 - A cross street's green "at worst" is exact: no bus leaves it less, and some bus leaves it that.
@@ -97,24 +133,33 @@ limits its time or memory. These rough figures are for four cores, and 60 delays
   journey is faster than the 0th, or slower than the 100th.
 - A corridor is accepted only if its signals' names differ, and each candidate is a different one of
   them. A list of signals to equip is accepted just when each is a different signal on the route.
+- A timetable is accepted only if its periods' names differ, and it has at most 100,000 departures.
+  A list of periods is accepted just when each is a different one of them, and then only those are
+  kept, in the file's order.
 
 The proofs start from the corridor as it was read, and stop at exact numbers and lists of names,
 before they're turned into text. They're about the model in src/journeys.stet and src/signal.stet,
-whose assumptions are at the top of NOTES.md. They cover the runs that finish: they don't rule out a
-crash, or limit time or memory.
+whose assumptions are under "Decisions" in NOTES.md. They cover the runs that finish: they don't
+rule out a crash, or limit time or memory.
 
 ## What's only tested
-- That the commands pass on the right budget and signals, and that each name and figure is printed
-  in its own row and column, such as the 95th percentile beside "95% within". Forecast reports are
-  compared with a slow model on generated corridors, and `plan`'s table of choices with examples.
+- That the commands pass on the right budget, signals and periods, and that each name and figure is
+  printed in its own row and column, such as the 95th percentile beside "95% within". Forecast
+  reports are compared with a slow model on generated corridors and timetables, and `plan`'s table
+  of choices with examples.
+- That the table of periods adds up the departures and riders, and works out each row's saving and
+  rider time from the right means and riders.
+- That `arrivals` reduces a timetable's `ways` and `out_of` as far as they go, and changes no chance.
 - That a tie between choices of the same size goes to the junctions that come first on the route.
 - The printed decimals, and that the rounded chances in `arrivals` total one. Only the step that
   rounds a fraction to the nearest unit is proved.
 - Reading the JSON, accepting a valid corridor, and the messages and exit codes.
 - That an accepted corridor gets an answer and not a crash, even at the very end of the clock.
+- That a plan for every second of a day on the Caracas route takes under a minute.
 
 ## What's checked as it runs
 - A signal plan that doesn't fit its cycle, or is already below its minimum green, is refused as
-  it's read. So is a stop with no possible delay.
+  it's read. So is a stop with no possible delay, a period that ends before it begins, and a corridor
+  that has both a `departure` and a `timetable`, or neither.
 - If a sum of seconds overflowed, or the search lacked a second or a size of choice that it needs,
   the program would stop, and print no answer.
