@@ -149,7 +149,8 @@ rule out a crash, or limit time or memory.
   of choices with examples.
 - That the table of periods adds up the departures and riders, and works out each row's saving and
   rider time from the right means and riders.
-- That `arrivals` reduces a timetable's `ways` and `out_of` as far as they go, and changes no chance.
+- That `arrivals` reduces a timetable's `ways` and `out_of` as far as they go, and changes no
+  chance.
 - That a tie between choices of the same size goes to the junctions that come first on the route.
 - The printed decimals, and that the rounded chances in `arrivals` total one. Only the step that
   rounds a fraction to the nearest unit is proved.
@@ -159,7 +160,7 @@ rule out a crash, or limit time or memory.
 
 ## What's checked as it runs
 - A signal plan that doesn't fit its cycle, or is already below its minimum green, is refused as
-  it's read. So is a stop with no possible delay, a period that ends before it begins, and a corridor
-  that has both a `departure` and a `timetable`, or neither.
+  it's read. So is a stop with no possible delay, a period that ends before it begins, and a
+  corridor that has both a `departure` and a `timetable`, or neither.
 - If a sum of seconds overflowed, or the search lacked a second or a size of choice that it needs,
   the program would stop, and print no answer.
