@@ -15,6 +15,10 @@ None. The owner has settled the earlier ones, which are under "Decisions".
 7. A timetable's chances, means and savings are exactly those of its single departures, weighted by
    riders.
 8. Time before a bus leaves is never journey time.
+9. Every hold is a whole number of its signal's steps, and one step fewer wouldn't have got the bus
+   through.
+10. A corridor without `extension_step` gets the answers of controllers that can hold a green for
+    any number of seconds.
 
 ## Other rules
 ### Decisions
@@ -38,9 +42,14 @@ None. The owner has settled the earlier ones, which are under "Decisions".
   A timetable of one departure has the table, and is reduced.
 
 ### Signals, figures and names
-- A green of 30 s from offset 0 covers seconds 0 to 29. A bus that arrives in second 30 needs an
-  extension of 1 s. Crossing takes no time.
-- A green is held only if that gets the bus through, and only until it has crossed.
+- A green of 30 s from offset 0 covers seconds 0 to 29. A bus that arrives in second 30 needs 1 s
+  more, and so one step. Crossing takes no time.
+- A green is held only if that gets the bus through, and only to the end of the step in which it
+  crosses. The cross street pays for all of that step.
+- Rule 1 is about the whole hold, and a step is never cut short to meet it. So with a step of 4 and
+  room for 10 s, the longest hold is 8 s, and a bus that needs 9 s gets none and stops.
+- An `extension_step` that's longer than any allowed hold is accepted, and that signal never holds
+  its green.
 - `plan` never recommends a junction that adds nothing. Between equal savings it takes the fewest
   junctions, and then those that come first on the route.
 - `--equip` takes any signal on the route, even one that isn't a candidate.
