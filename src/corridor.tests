@@ -46,6 +46,28 @@ test "a minimum green that's missing or misspelled isn't taken to be 0" {
     == `line 8: "route[2]": line 8: the name at column 26 isn't allowed here. Did you mean cross_green?`
 }
 
+// The message for the example, once its first signal has this step.
+fn step_refusal(step: Str) -> Text {
+  refusal(`"max_extension": 8`, "\"max_extension\": 8, \"extension_step\": {step}")
+}
+
+test "each signal has its own step, which is 1 if it's left out" {
+  route = read(example.replace(`"cycle": 60`, `"cycle": 60, "extension_step": 4`)).route
+  expect route[2] is :signal(Signal { extension_step: 4, .. })
+  expect route[3] is :signal(Signal { extension_step: 1, .. })
+}
+
+test "a step is a whole number of at least 1, and any other value is refused by name" {
+  expect step_refusal(each("1", "9", "9223372036854775807")) == "accepted"
+  for step in ["0", "-4"] {
+    expect step_refusal(step) == `line 8: "route[2].extension_step": must be at least 1`
+  }
+
+  for step in ["2.5", `"4"`, "null", "true", "[4]", `{}`, "9223372036854775808", "1e400"] {
+    expect step_refusal(step).starts_with(`line 8: "route[2].extension_step": `)
+  }
+}
+
 test "odds are whole numbers, and some delay has to be possible" {
   expect refusal(`"odds": 3`, `"odds": 0.5`)
     == `line 5: "route[0].delays[0].odds": must be a whole number`

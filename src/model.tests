@@ -21,6 +21,7 @@ pub data Block {
   cross_spare: Small,
   clearance: Small,
   max_extension: Small,
+  step: Small,
   is_chosen: Bool,
 }
 
@@ -47,6 +48,7 @@ pub fn corridor_of(departure: Small, blocks: [Block]) -> Corridor {
       cross_green,
       cross_min_green: block.cross_min_green,
       max_extension: block.max_extension,
+      extension_step: block.step % 3 + 1,  // A longer one would seldom fit.
     }))
 
     if block.is_chosen { candidates.push("S{index}") }
@@ -132,13 +134,14 @@ fn visit_signal(signal: Signal, arrival: Int, is_equipped: Bool) -> Visit {
   while start > arrival { start -= signal.cycle }
   while start + signal.cycle <= arrival { start += signal.cycle }
 
-  // The controller moves one second at a time from the cross street to the bus.
+  // The controller moves one whole step at a time from the cross street to the bus.
+  step = signal.extension_step
   var red_from = start + signal.green, cross_green: Int = signal.cross_green, held = 0
   while is_equipped and red_from <= arrival {
-    if held == signal.max_extension or cross_green == signal.cross_min_green { break }
-    red_from += 1
-    held += 1
-    cross_green -= 1
+    if held + step > signal.max_extension or cross_green - step < signal.cross_min_green { break }
+    red_from += step
+    held += step
+    cross_green -= step
   }
 
   if arrival < red_from { return Visit { arrival, wait: 0, cross_green } }

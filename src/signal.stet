@@ -16,6 +16,7 @@ pub data Signal {
   cross_green: Seconds,
   cross_min_green: Seconds,
   max_extension: Seconds,
+  extension_step: PositiveSeconds = 1,  // the green is held this many seconds at a time
 }
   where green + cross_green <= cycle, "has a green and a cross_green that don't fit in its cycle",
     cross_min_green <= cross_green, "has a cross_green that's below its cross_min_green"
@@ -58,10 +59,11 @@ pub spec fn Signal.holds_beyond(self, extension: Int, arrival: Int, is_equipped:
 pub fn Signal.longest_extension(self) -> Seconds {
   claim @allows(result) and not @allows(result + 1)
 
-  min(@max_extension, @cross_green - @cross_min_green)
+  limit = min(@max_extension, @cross_green - @cross_min_green)
+  limit - limit % @extension_step
 }
 
-// The green is held only if that gets the bus through, and only until the bus has crossed.
+// The green is held only if that gets the bus through, and for the fewest whole steps that do.
 pub fn Signal.crossing(self, arrival: Seconds, is_equipped: Bool) -> Crossing {
   claim arrival + result.wait == @leaving(arrival, is_equipped)
 
@@ -86,8 +88,10 @@ pub fn Signal.crossing(self, arrival: Seconds, is_equipped: Bool) -> Crossing {
   phase = (arrival - @offset).floor_mod(@cycle)
   if phase < @green { return Crossing {} }
 
-  extension = phase - @green + 1
-  if is_equipped and extension <= @longest_extension() { return Crossing { extension } }
+  needed = phase - @green + 1
+  if is_equipped and needed <= @longest_extension() {
+    return Crossing { extension: needed.round_up(@extension_step) }
+  }
 
   Crossing { wait: @cycle - phase }
 }
