@@ -513,3 +513,198 @@ test "moving a period by whole cycles changes no plan, since no wait to leave is
   late = corridor.read(json.encode(Corridor { ..early, timetable: periods }))
   expect plan_report(late, 3) == plan_report(early, 3)
 }
+
+// The JSON of a bus that reaches A 15 s after one of these (seconds, odds) delays. A is green until
+// 30, and holds its green 4 s at a time.
+fn one_stepped_light(delays: [(Seconds, Int)], max_extension: Seconds = 12) -> Text {
+  listed = delays.map(((seconds, odds)) => "\{\"seconds\": {seconds}, \"odds\": {odds}}")
+  """
+    \{
+      "departure": 0,
+      "candidates": ["A"],
+      "route": [
+        \{"type": "stop", "name": "Portal", "delays": [{listed.join(", ")}]},
+        \{"type": "travel", "seconds": 15},
+        \{"type": "signal", "name": "A", "cycle": 60, "offset": 0, "green": 30, "cross_green": 26,
+          "cross_min_green": 10, "max_extension": {max_extension}, "extension_step": 4}
+      ]
+    }
+    """
+}
+
+test "a bus that needs 1 s crosses at once, and costs the cross street a step" with scenarios {
+  input = one_stepped_light([(14, 1), (15, 3)])
+  with_tool(() => {
+    expect run_command("forecast - --equip A", input: input) == printed("""
+      Equipping A saves 22.50 s on the mean journey.
+
+      Signal  Stop chance  Equipped  Mean wait  Equipped
+      A             75.0%      0.0%    22.50 s    0.00 s
+
+      Journey       Today  Equipped
+      Mean        52.25 s   29.75 s
+      Fastest        29 s      29 s
+      Median         60 s      30 s
+      95% within     60 s      30 s
+      Slowest        60 s      30 s
+
+      Signal  Green held  Cross green  At worst  Minimum
+      A            75.0%         26 s      22 s     10 s
+      """)
+  })
+}
+
+test "a bus that needs just one step costs the cross street no more" with scenarios {
+  input = one_stepped_light([(10, 1), (18, 1)])
+  with_tool(() => {
+    expect run_command("forecast - --equip A", input: input) == printed("""
+      Equipping A saves 13.50 s on the mean journey.
+
+      Signal  Stop chance  Equipped  Mean wait  Equipped
+      A             50.0%      0.0%    13.50 s    0.00 s
+
+      Journey       Today  Equipped
+      Mean        42.50 s   29.00 s
+      Fastest        25 s      25 s
+      Median         25 s      25 s
+      95% within     60 s      33 s
+      Slowest        60 s      33 s
+
+      Signal  Green held  Cross green  At worst  Minimum
+      A            50.0%         26 s      22 s     10 s
+      """)
+  })
+}
+
+test "a bus that needs a second more costs it two steps" with scenarios {
+  input = one_stepped_light([(10, 2), (19, 1), (35, 1)])
+  with_tool(() => {
+    expect run_command("forecast - --equip A", input: input) == printed("""
+      Equipping A saves 6.50 s on the mean journey.
+
+      Signal  Stop chance  Equipped  Mean wait  Equipped
+      A             50.0%     25.0%     9.00 s    2.50 s
+
+      Journey       Today  Equipped
+      Mean        42.50 s   36.00 s
+      Fastest        25 s      25 s
+      Median         25 s      25 s
+      95% within     60 s      60 s
+      Slowest        60 s      60 s
+
+      Signal  Green held  Cross green  At worst  Minimum
+      A            25.0%         26 s      18 s     10 s
+      """)
+  })
+}
+
+test "no command counts on a hold whose last step doesn't fit" with scenarios {
+  // The bus needs 9 s, which is within the team's limit, but three steps aren't.
+  input = one_stepped_light([(23, 1)], max_extension: 10)
+  with_tool(() => {
+    expect run_command("plan - -n 1", input: input).stdout.lines()[0]
+      == "Equipping up to 1 junction from the candidates saves no time."
+    expect run_command("forecast - -e A", input: input).stdout.lines().last()
+      == "A             0.0%         26 s      26 s     10 s"
+    expect run_command("arrivals - -e A", input: input).stdout.lines().last()
+      == "end,,60,1.000000000,1,1"
+  })
+}
+
+test "a mistake in a step has exit code 1" with scenarios {
+  input = one_stepped_light([(10, 1)])
+  field = `line 8: "route[2].extension_step"`
+  with_tool(() => {
+    expect run_command("forecast -", input: input.replace(`step": 4`, `step": 0`))
+      == refused(1, "{field}: must be at least 1")
+    expect run_command("plan - -n 1", input: input.replace(`step": 4`, `step": 2.5`))
+      == refused(1, "{field}: must be a whole number")
+  })
+}
+
+// The JSON of the two lights, with these steps. The bus's longer delay is `delay` seconds.
+fn two_stepped_lights(delay: Seconds, step_at_a: Int, step_at_b: Int) -> Text {
+  """
+    \{
+      "departure": 0,
+      "candidates": ["A", "B"],
+      "route": [
+        \{"type": "stop", "name": "Portal",
+          "delays": [\{"seconds": 10, "odds": 1}, \{"seconds": {delay}, "odds": 3}]},
+        \{"type": "travel", "seconds": 15},
+        \{"type": "signal", "name": "A", "cycle": 60, "offset": 0, "green": 30, "cross_green": 26,
+          "cross_min_green": 10, "max_extension": 12, "extension_step": {step_at_a}},
+        \{"type": "travel", "seconds": 20},
+        \{"type": "signal", "name": "B", "cycle": 60, "offset": 25, "green": 25, "cross_green": 31,
+          "cross_min_green": 11, "max_extension": 15, "extension_step": {step_at_b}}
+      ]
+    }
+    """
+}
+
+test "a step of 1, or one at a signal that isn't equipped, changes nothing" with scenarios {
+  with_tool(() => {
+    expect run_command("forecast - --equip A", input: two_stepped_lights(17, 1, 5)) == printed("""
+      Equipping A saves 0.00 s on the mean journey.
+
+      Signal  Stop chance  Equipped  Mean wait  Equipped
+      A             75.0%      0.0%    21.00 s    0.00 s
+      B             75.0%     75.0%     3.75 s   24.75 s
+
+      Journey       Today  Equipped
+      Mean        75.00 s   75.00 s
+      Fastest        45 s      45 s
+      Median         85 s      85 s
+      95% within     85 s      85 s
+      Slowest        85 s      85 s
+
+      Signal  Green held  Cross green  At worst  Minimum
+      A            75.0%         26 s      23 s     10 s
+      """)
+  })
+}
+
+test "each signal holds a timetable's buses in its own steps" with scenarios {
+  input = with_timetable(two_stepped_lights(16, 3, 5), [
+    Period { name: "Peak", first: 0, last: 200, interval: 61, riders: 1200 },
+    Period { name: "Night", first: 600, last: 600, riders: 40 },
+  ])
+
+  with_tool(() => {
+    expect run_command("plan - -n 2", input: input) == printed("""
+      Best choice of up to 2 junctions  Junctions  Mean saving
+      A + B                                     2      24.41 s
+
+      Equipping A + B saves 24.41 s on the mean journey.
+
+      Signal  Stop chance  Equipped  Mean wait  Equipped
+      A             75.0%      0.0%    20.66 s    0.00 s
+      B             75.0%      0.0%     3.75 s    0.00 s
+
+      Journey       Today  Equipped
+      Mean        73.91 s   49.50 s
+      Fastest        45 s      45 s
+      Median         83 s      51 s
+      95% within     85 s      51 s
+      Slowest        85 s      51 s
+
+      Signal  Green held  Cross green  At worst  Minimum
+      A            75.0%         26 s      20 s     10 s
+      B            75.0%         31 s      26 s     11 s
+
+      Period   Departures  Riders    Today  Equipped   Saving  Rider time saved
+      Peak              4    1200  73.88 s   49.50 s  24.38 s            8.13 h
+      Night             1      40  75.00 s   49.50 s  25.50 s            0.28 h
+      Overall           5    1240  73.91 s   49.50 s  24.41 s            8.41 h
+      """)
+    expect run_command("arrivals - -e A -e B --period Night", input: input) == printed("""
+      point,name,second,chance,ways,out_of
+      signal,A,625,0.250000000,1,4
+      signal,A,631,0.750000000,3,4
+      signal,B,645,0.250000000,1,4
+      signal,B,651,0.750000000,3,4
+      end,,645,0.250000000,1,4
+      end,,651,0.750000000,3,4
+      """)
+  })
+}
