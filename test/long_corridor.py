@@ -28,11 +28,26 @@ def make_corridor(signals, candidates, delays):
     return {"departure": 25200, "candidates": names, "route": route}
 
 
+def with_steps(corridor):
+    """Most of these steps don't divide the limit of 12 s, and one is beyond it."""
+    steps = itertools.cycle([5, 7, 4, 13, 8])
+    route = [
+        {**step, "extension_step": next(steps)} if step["type"] == "signal" else step
+        for step in corridor["route"]
+    ]
+    return {**corridor, "route": route}
+
+
 def run(corridor, *arguments):
     command = [os.environ["PROGRAM"], *arguments, "-"]
     return subprocess.run(
         command, input=json.dumps(corridor), stdout=subprocess.PIPE, text=True, check=True
     ).stdout
+
+
+def longest_hold(signal):
+    room = min(signal["max_extension"], signal["cross_green"] - signal["cross_min_green"])
+    return max(range(0, room + 1, signal.get("extension_step", 1)))
 
 
 def mean_end(corridor, equipped):
@@ -49,7 +64,7 @@ def mean_end(corridor, equipped):
             else:
                 green = step["green"]
                 if step["name"] in equipped:
-                    green += min(step["max_extension"], step["cross_green"] - step["cross_min_green"])
+                    green += longest_hold(step)
                 phase = (second - step["offset"]) % step["cycle"]
                 following[second if phase < green else second - phase + step["cycle"]] += count
         ways = following
@@ -64,15 +79,13 @@ def recommendation(corridor, budget):
     return names.split(" + "), Fraction(rest.split()[0])
 
 
-def check_search():
-    corridor = make_corridor(signals=14, candidates=9, delays=20)
+def check_search(corridor):
     choices = [c for size in range(4) for c in itertools.combinations(corridor["candidates"], size)]
     best = min(choices, key=lambda choice: mean_end(corridor, choice))
     assert recommendation(corridor, 3)[0] == list(best)
 
 
-def check_long_corridor():
-    corridor = make_corridor(signals=40, candidates=20, delays=60)
+def check_long_corridor(corridor):
     equipped, saving = recommendation(corridor, 5)
     end = mean_end(corridor, equipped)
     assert abs(saving - (mean_end(corridor, []) - end)) <= Fraction(1, 200)
@@ -89,5 +102,9 @@ def check_long_corridor():
     assert listed_end == end
 
 
-check_search()
-check_long_corridor()
+short = make_corridor(signals=14, candidates=9, delays=20)
+long = make_corridor(signals=40, candidates=20, delays=60)
+check_search(short)
+check_search(with_steps(short))
+check_long_corridor(long)
+check_long_corridor(with_steps(long))

@@ -23,6 +23,11 @@ def run(timetable, *arguments):
     ).stdout.splitlines()
 
 
+def longest_hold(signal):
+    room = min(signal["max_extension"], signal["cross_green"] - signal["cross_min_green"])
+    return max(range(0, room + 1, signal.get("extension_step", 1)))
+
+
 @cache
 def journey_times(departure, equipped):
     """The chance of each journey time, worked out without the program."""
@@ -38,7 +43,7 @@ def journey_times(departure, equipped):
             else:
                 green = step["green"]
                 if step["name"] in equipped:
-                    green += min(step["max_extension"], step["cross_green"] - step["cross_min_green"])
+                    green += longest_hold(step)
                 phase = (second - step["offset"]) % step["cycle"]
                 following[second if phase < green else second - phase + step["cycle"]] += count
         ways = following
@@ -130,3 +135,11 @@ for case in (EXAMPLE["timetable"], whole_day, most_periods, most_lengths):
     check_plan(case)
 check_arrivals(whole_day)
 check_arrivals(most_lengths)
+
+# The same day, with every green held 4 s at a time. The cached journeys are for steps of 1 s.
+for step in EXAMPLE["route"]:
+    if step["type"] == "signal":
+        step["extension_step"] = 4
+journey_times.cache_clear()
+mean_journey.cache_clear()
+check_plan(whole_day)
