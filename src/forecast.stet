@@ -171,11 +171,14 @@ pub fn Junction.extension_chance(self) -> Fraction {
 pub fn Junction.shortest_cross_green(self) -> Seconds {
   claim @signal.cross_min_green <= result <= @signal.cross_green
 
-  // No bus takes more from the cross street than this says, and some bus takes that much.
+  // What it takes from the cross street is whole steps. No bus takes more, and some bus needs the
+  // last of them.
   spec taken = @signal.cross_green - result
+  claim @signal.is_whole_steps(taken)
   claim every second, _ in @arrivals.ways { not @signal.holds_beyond(taken, second, @is_equipped) }
-  claim taken == 0
-    or any second, _ in @arrivals.ways { @signal.holds_beyond(taken - 1, second, @is_equipped) }
+  claim taken == 0 or any second, _ in @arrivals.ways {
+    @signal.holds_beyond(taken - @signal.extension_step, second, @is_equipped)
+  }
 
   var shortest = @signal.cross_green
   for second, _ in @arrivals.ways {

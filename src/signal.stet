@@ -37,11 +37,15 @@ pub spec fn Signal.allows(self, extension: Int) -> Bool {
   0 <= extension <= @max_extension and @cross_green - extension >= @cross_min_green
 }
 
+// Whether the controller can hold its green for just this long.
+pub spec fn Signal.is_whole_steps(self, extension: Int) -> Bool { extension % @extension_step == 0 }
+
 // The second in which a bus crosses: at once if the light is green or may be held green, and
 // otherwise when the next cycle begins.
 pub spec fn Signal.leaving(self, arrival: Int, is_equipped: Bool) -> Int {
-  extension = if is_equipped { min(@max_extension, @cross_green - @cross_min_green) } else { 0 }
-  if @is_green(arrival, extension) { return arrival }
+  room = if is_equipped { min(@max_extension, @cross_green - @cross_min_green) } else { 0 }
+  steps = room / @extension_step
+  if @is_green(arrival, steps * @extension_step) { return arrival }
   @offset + ((arrival - @offset).floor_div(@cycle) + 1) * @cycle
 }
 
@@ -57,7 +61,7 @@ pub spec fn Signal.holds_beyond(self, extension: Int, arrival: Int, is_equipped:
 
 // The longest that the green can be held, once the junction is equipped.
 pub fn Signal.longest_extension(self) -> Seconds {
-  claim @allows(result) and not @allows(result + 1)
+  claim @is_whole_steps(result) and @allows(result) and not @allows(result + @extension_step)
 
   limit = min(@max_extension, @cross_green - @cross_min_green)
   limit - limit % @extension_step
@@ -75,14 +79,17 @@ pub fn Signal.crossing(self, arrival: Seconds, is_equipped: Bool) -> Crossing {
   claim @is_green(arrival + result.wait, result.extension)
   claim every second in arrival..arrival + result.wait { not @is_green(second, 0) }
 
-  // An equipped junction stops the bus only if no allowed extension would let it through.
+  // An equipped junction stops the bus only if no allowed number of steps would let it through.
   claim if is_equipped and result.wait > 0 {
-    every extension: Int { not (@allows(extension) and @is_green(arrival, extension)) }
+    every extension: Int {
+      not (@is_whole_steps(extension) and @allows(extension) and @is_green(arrival, extension))
+    }
   }
 
-  // No second is taken from the cross street in vain.
+  // The cross street pays for whole steps, and none is taken from it in vain.
+  claim @is_whole_steps(result.extension)
   claim if result.extension > 0 {
-    result.wait == 0 and not @is_green(arrival, result.extension - 1)
+    result.wait == 0 and not @is_green(arrival, result.extension - @extension_step)
   }
 
   phase = (arrival - @offset).floor_mod(@cycle)
@@ -94,6 +101,18 @@ pub fn Signal.crossing(self, arrival: Seconds, is_equipped: Bool) -> Crossing {
   }
 
   Crossing { wait: @cycle - phase }
+}
+
+// With a step of 1, the green is held for just the seconds that the bus needs, if they're allowed.
+pub proof fn one_second_steps(signal: Signal, arrival: Seconds, is_equipped: Bool) {
+  require signal.extension_step == 1
+
+  spec phase = (arrival - signal.offset).floor_mod(signal.cycle)
+  spec needed = max(phase - signal.green + 1, 0)
+  spec gets_through = needed == 0 or (is_equipped and signal.allows(needed))
+  spec crossing = signal.crossing(arrival, is_equipped)
+  claim crossing.extension == if gets_through { needed } else { 0 }
+  claim crossing.wait == if gets_through { 0 } else { signal.cycle - phase }
 }
 
 // A bus that arrives no later, at a junction that's at least as well equipped, leaves no later.
