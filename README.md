@@ -61,7 +61,7 @@ all the signals share, such as seconds since midnight.
      "delays": [{"seconds": 10, "odds": 1}, {"seconds": 17, "odds": 3}]},
     {"type": "travel", "seconds": 15},
     {"type": "signal", "name": "A", "cycle": 60, "offset": 0, "green": 30,
-     "cross_green": 24, "cross_min_green": 18, "max_extension": 10}
+     "cross_green": 24, "cross_min_green": 18, "max_extension": 10, "extension_step": 4}
   ]
 }
 ```
@@ -78,6 +78,12 @@ all the signals share, such as seconds since midnight.
 | `green`, `cross_green` | The bus's green and the cross street's. The rest of the cycle never changes |
 | `cross_min_green` | The least green that the cross street may be left |
 | `max_extension` | The longest that the bus's green may be held, if the cross street can spare it |
+| `extension_step` | The controller holds its green this many seconds at a time. It's a whole number, at least 1. It may be left out, and is then 1 |
+
+A signal holds its green for the fewest whole steps that get the bus through. The bus crosses in the
+second that it arrives, but the cross street pays for the whole hold, and "At worst" shows that. The
+whole hold also has to fit within `max_extension` and `cross_min_green`. So A, which can spare 6 s,
+holds its green for 4 s for a bus that needs 1 to 4 s, and stops one that needs 5 s.
 
 With `departure`, as in examples/caracas.json, every answer is for exactly that second, and there's
 no table of periods. The best junctions for a bus that leaves half a minute later may be quite
@@ -110,7 +116,9 @@ are for 5 junctions:
 - On every departure, an extension never cuts the cross street below its minimum green, or passes
   `max_extension`.
 - The bus crosses only on green, and never waits at one. An equipped junction stops it only if no
-  allowed extension would let it through.
+  allowed number of whole steps would let it through.
+- Every hold is a whole number of its signal's steps, and one step fewer wouldn't have got the bus
+  through. With a step of 1, it's just the seconds that the bus needs.
 - Arrival chances total exactly one at every junction and at the end. Each second's chance is the
   one that following every combination of delays would give.
 - A period has just the departures that its `first`, `last` and `every` give. They share its riders
@@ -128,7 +136,8 @@ are for 5 junctions:
   the best of its size too. If it lists none, no choice within the budget saves anything.
 - Each light's stop chance, mean wait and chance of a held green are exactly those that following
   every combination of delays would give.
-- A cross street's green "at worst" is exact: no bus leaves it less, and some bus leaves it that.
+- A cross street's green "at worst" is exact, and counts each hold to the end of its step: no bus
+  leaves it less, and some bus leaves it that.
 - A percentile is the first possible journey time by which that share of journeys has ended. No
   journey is faster than the 0th, or slower than the 100th.
 - A corridor is accepted only if its signals' names differ, and each candidate is a different one of
@@ -154,7 +163,8 @@ rule out a crash, or limit time or memory.
 - That a tie between choices of the same size goes to the junctions that come first on the route.
 - The printed decimals, and that the rounded chances in `arrivals` total one. Only the step that
   rounds a fraction to the nearest unit is proved.
-- Reading the JSON, accepting a valid corridor, and the messages and exit codes.
+- Reading the JSON, including that a step that's left out is 1, accepting a valid corridor, and the
+  messages and exit codes.
 - That an accepted corridor gets an answer and not a crash, even at the very end of the clock.
 - That a plan for every second of a day on the Caracas route takes under a minute.
 
