@@ -113,42 +113,51 @@ are for 5 junctions:
 | 20 candidates among 40 signals | 360, three minutes apart | 65 s | 6.7 GB |
 
 ## What's proved
-- On every departure, an extension never cuts the cross street below its minimum green, or passes
-  `max_extension`.
+At each light, whenever a bus arrives:
+- A held green never cuts the cross street below its minimum green, or passes `max_extension`.
 - The bus crosses only on green, and never waits at one. An equipped junction stops it only if no
   allowed number of whole steps would let it through.
 - Every hold is a whole number of its signal's steps, and one step fewer wouldn't have got the bus
   through. With a step of 1, it's just the seconds that the bus needs.
-- Arrival chances total exactly one at every junction and at the end. Each second's chance is the
-  one that following every combination of delays would give.
+
+The figures, where "exact" means just what following every combination of delays would give:
+- Each second's arrival chance is exact, and they total one at every junction and at the end.
+- Each light's stop chance, mean wait and chance of a held green are exact.
 - A period has just the departures that its `first`, `last` and `every` give. They share its riders
   equally, and none is lost to rounding.
 - A timetable's chances, mean journey and saving are exactly those of its single departures,
-  weighted by riders. So is each period's own mean journey.
-- Each journey is timed from its own bus's departure. However late a bus leaves, its journey is no
-  longer than the travel times, the longest delay at each stop and a whole red at each light.
-- The overall saving is exactly the fall in the riders' mean time to the end of the route, so
-  seconds that a later light takes back are no part of it.
+  weighted by riders. So is each period's own mean journey. Even "Green held" is a share of riders,
+  and not of buses.
+- Each journey is timed from its own bus's departure, and is no longer than the travel times, the
+  longest delay at each stop and a whole red at each light.
+- "Median" and "95% within" are the shortest times within which at least that share of riders
+  finish. "Fastest" and "Slowest" are the shortest and longest journeys that can happen.
+- "At worst" is the least green that any of the file's buses can leave the cross street, with each
+  hold counted to the end of its step.
+
+Savings and the plan:
+- The overall saving is exactly the fall in the riders' mean time to the end of the route. Seconds
+  that a later light on the route takes back are no part of it.
 - Equipping more junctions never raises the mean journey, or any departure's chance of missing a
   deadline.
-- No choice of candidates within the budget saves the riders more than the one that the search
+- No choice of candidates within the budget saves the riders more than the one that `plan`
   recommends, and every choice of fewer junctions saves less. Each smaller choice that it lists is
   the best of its size too. If it lists none, no choice within the budget saves anything.
-- Each light's stop chance, mean wait and chance of a held green are exactly those that following
-  every combination of delays would give.
-- A cross street's green "at worst" is exact, and counts each hold to the end of its step: no bus
-  leaves it less, and some bus leaves it that.
-- A percentile is the first possible journey time by which that share of journeys has ended. No
-  journey is faster than the 0th, or slower than the 100th.
-- A corridor is accepted only if its signals' names differ, and each candidate is a different one of
-  them. A list of signals to equip is accepted just when each is a different signal on the route.
-- A timetable is accepted only if its periods' names differ, and it has at most 100,000 departures.
-  A list of periods is accepted just when each is a different one of them, and then only those are
-  kept, in the file's order.
 
-The proofs start from the corridor as it was read, and stop at exact numbers and lists of names,
-before they're turned into text. They're about the model in src/journeys.stet and src/signal.stet,
-whose assumptions are under "Decisions" in NOTES.md. They cover the runs that finish: they don't
+Names and limits:
+- A corridor is refused if two signals or two periods share a name, if a candidate is listed twice
+  or isn't a signal on the route, or if it has more than 100,000 departures.
+- The names given to `--equip` or `--period` are refused if one is unknown or listed twice, and
+  accepted otherwise. `--period` keeps just those periods, in the file's order.
+
+**The figures, savings and plan hold only for the departures, delays and lights in the file,** and
+with `--period`, only for those periods. Buses that leave a few seconds off their timetable may save
+much less, and may leave a cross street less than "At worst", though never less than its minimum.
+A light beyond the route's end may take a saving back.
+
+The proofs also assume that buses never meet, and the rest of what's under "Decisions" in NOTES.md.
+Their model is in src/journeys.stet and src/signal.stet. They start from the corridor as it was
+read, and stop at exact numbers and lists of names, before those are turned into text. They don't
 rule out a crash, or limit time or memory.
 
 ## What's only tested
