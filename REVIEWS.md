@@ -69,3 +69,60 @@ These follow from README.md and NOTES.md, so they aren't bugs, but each could mi
    and recommends Calle 34 + Calle 63 for 3.22 s, with no word of why.
 5. **Is it enough that only NOTES.md says to include the lights further on?** In
    examples/two-lights.json, equipping A saves 0.00 s. With B left off the route, it saves 21.00 s.
+
+## 2027-01-08, at 5190849
+A second review of the same code, which looked where the one above didn't. I found no wrong figure
+and no crash, and one more bug of speed. The bug above is still open.
+
+### What I tried
+- 600 random corridors with 6 to 9 candidates, against a separate search of every choice. All the
+  listed choices agreed, including 47 ties. Some holds took the cross street's whole green.
+- On those, changes that should change no answer: moving the clock to a Unix time, reordering the
+  candidates, delays, periods and `--equip`, scaling the odds, and listing each delay or period
+  twice. `plan`'s forecast was always that of `forecast --equip`.
+- Files reached through links, a loop of links and slow pipes, odd file names, a folder, closed
+  input and output, the program's own output as its input, and one corridor inside another.
+- Sorted and escaped JSON keys, CR LF, lists in place of objects, an empty route, repeated options,
+  and names that look like options or lists. Each was read rightly or refused.
+- Large input of other shapes: 446 periods of different sizes, 30,001 `--period` options, 200
+  candidates with `-n 1`, and 5,000 delays at each stop. Only the last was slow. `arrivals` for two
+  weeks on the 40-signal route wrote 4.6 GB in 54 s, and needed 7 GB of memory.
+- README.md's build command and first example in a fresh clone, and one core against four.
+
+### Bug: delays listed one bus to a row take minutes where seconds would do
+**Input.** examples/caracas-day.json, with a log of 5,000 observed buses at each of its four stops,
+each as a row with odds of 1. NOTES.md allows this: a delay may be listed twice, and its odds add
+up. There are only 60 different delays, and the file is 0.6 MB. From the project's top:
+
+```sh
+python3 - <<'END'
+import collections, json
+corridor = json.load(open("examples/caracas-day.json"))
+seen = [10 + bus % 60 for bus in range(5000)]
+for name, rows in [("log", [(s, 1) for s in seen]), ("counts", collections.Counter(seen).items())]:
+    for step in corridor["route"]:
+        if step["type"] == "stop":
+            step["delays"] = [{"seconds": s, "odds": n} for s, n in rows]
+    json.dump(corridor, open(f"tmp/{name}.json", "w"))
+END
+tmp/main plan tmp/log.json -n 2
+tmp/main plan tmp/counts.json -n 2
+```
+
+**Right answer.** The same report in seconds, since counts.json is the same corridor with each
+delay's rows added up. For that file, `plan` takes 4 s and `forecast` takes 2 s.
+
+**What it did.** For log.json, `plan` took 3 min 30 s on four cores. In a release build it took
+3 min 11 s, and `forecast`, which searches nothing, took 67 s. The reports were the same as for
+counts.json, byte for byte. README.md doesn't say to add the rows up first.
+
+### For the owner to decide
+These aren't bugs, and they follow on from the five above.
+
+6. **Should the team be warned that travel times are taken as exact?** README.md's warning names
+   departures, delays and lights, but not travel. In examples/caracas-day.json, Calle 45 + Calle 63
+   saves 6.50 s. With every `travel` 2 s shorter it saves 3.98 s. With every one 2 s longer it saves
+   9.48 s, and the best single junction is Calle 63, not Calle 45.
+7. **Should `plan` recommend a junction that saves next to nothing?** In examples/caracas.json with
+   a `departure` of 25241, `plan -n 5` recommends Calle 63, which "saves <0.01 s". The figure is
+   right, but no saving above zero is too small to be recommended.
