@@ -708,3 +708,37 @@ test "each signal holds a timetable's buses in its own steps" with scenarios {
       """)
   })
 }
+
+test "At worst covers a bus that's off its timetable" with scenarios {
+  // None of these buses needs a hold at Calle 45, but one that left 10 s early would need 15 s.
+  peak = Period { name: "Peak", first: 25200, last: 28799, interval: 180, riders: 9000 }
+  input = with_timetable(caracas_json, [peak])
+  with_tool(() => {
+    expect run_command("forecast - -e 'Calle 45' -e 'Calle 63'", input: input) == printed("""
+      Equipping Calle 45 + Calle 63 saves 3.83 s on the mean journey.
+
+      Signal    Stop chance  Equipped  Mean wait  Equipped
+      Calle 32        20.0%     20.0%     8.20 s    8.20 s
+      Calle 34        55.0%     55.0%    24.85 s   24.85 s
+      Calle 45        50.0%     50.0%    20.02 s   20.02 s
+      Calle 53        57.4%     57.4%    17.26 s   17.26 s
+      Calle 57         0.0%      0.0%     0.00 s    0.00 s
+      Calle 63        10.2%      3.5%     4.58 s    0.75 s
+
+      Journey        Today  Equipped
+      Mean        460.63 s  456.79 s
+      Fastest        355 s     355 s
+      Median         443 s     435 s
+      95% within     517 s     517 s
+      Slowest        521 s     521 s
+
+      Signal    Green held  Cross green  If on time  At worst  Minimum
+      Calle 45        0.0%         57 s        57 s      42 s     40 s
+      Calle 63        6.7%         54 s        43 s      42 s     35 s
+
+      Period   Departures  Riders     Today  Equipped  Saving  Rider time saved
+      Peak             20    9000  460.63 s  456.79 s  3.83 s            9.58 h
+      Overall          20    9000  460.63 s  456.79 s  3.83 s            9.58 h
+      """)
+  })
+}
