@@ -175,6 +175,7 @@ pub fn Junction.shortest_cross_green(self) -> Seconds {
   // last of them.
   spec taken = @signal.cross_green - result
   claim @signal.is_whole_steps(taken)
+  claim every arrival: Seconds { @signal.cross_green - @crossing(arrival).extension >= result }
   claim every second, _ in @arrivals.ways { not @signal.holds_beyond(taken, second, @is_equipped) }
   claim taken == 0 or any second, _ in @arrivals.ways {
     @signal.holds_beyond(taken - @signal.extension_step, second, @is_equipped)

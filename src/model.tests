@@ -148,6 +148,12 @@ fn visit_signal(signal: Signal, arrival: Int, is_equipped: Bool) -> Visit {
   Visit { arrival, wait: start + signal.cycle - arrival, cross_green: signal.cross_green }
 }
 
+// The least green that an equipped signal leaves its cross street, for a bus in any second.
+pub fn worst_cross_green(signal: Signal) -> Int {
+  greens = List.filled_by(signal.cycle, arrival => visit_signal(signal, arrival, true).cross_green)
+  greens.min() else panic("a cycle has a second")
+}
+
 pub fn mean(all: [Journey], measure: fn(Journey) -> Int) -> Fraction {
   Fraction(
     Integer.from_int(all.sum(journey => journey.odds * measure(journey))),

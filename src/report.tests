@@ -1,5 +1,5 @@
 import ./corridor { Corridor, Delay, Stop }
-import ./model { Blocks, FewBlocks, Journey, Services, Small, light }
+import ./model { Block, Blocks, FewBlocks, Journey, Services, Small, light }
 
 // The lines of a report, with one space between their words.
 fn plain_lines(report: Str) -> List<Text> {
@@ -109,6 +109,19 @@ fn expect_comparison(corridor: Corridor, blocks: Blocks) {
 
   report = comparison(forecast.run(corridor, []), forecast.run(corridor, corridor.candidates))
   expect plain_lines(report) == expected
+}
+
+test "At worst is the least that a bus in any second leaves, whenever the file's bus comes" (
+  departure: Small,
+  block: Block,
+) {
+  corridor = model.corridor_of(departure, [block])
+  :signal(signal) = corridor.route[2] else panic("a block ends with its signal")
+  lines = plain_lines(comparison(forecast.run(corridor, []), forecast.run(corridor, ["S0"])))
+  expect lines[lines.size - 2].ends_with(" At worst Minimum")
+  expect lines[lines.size - 1].ends_with(
+    " {model.worst_cross_green(signal)} s {signal.cross_min_green} s"
+  )
 }
 
 test "each row of journey times is for just the share that it names" {
