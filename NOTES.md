@@ -19,6 +19,8 @@ None. The owner has settled the earlier ones, which are under "Decisions".
    through.
 10. A corridor without `extension_step` gets the answers of controllers that can hold a green for
     any number of seconds.
+11. No bus, whenever it arrives, leaves a cross street less than "At worst", and that's never below
+    its minimum.
 
 ## Other rules
 ### Decisions

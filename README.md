@@ -37,7 +37,11 @@ riders times the exact saving.
     Overall            10962   50000  431.33 s  424.84 s  6.50 s           90.24 h
 
 Every chance, mean and percentile is for one rider drawn from the whole timetable, whose journey is
-timed from their own bus's departure. Fastest, Slowest and At worst cover every departure.
+timed from their own bus's departure. Fastest and Slowest cover every departure.
+
+Two figures say how little green a cross street can be left. "If on time" is for the file's buses,
+with its departures, travel times and delays. "At worst" is for a bus that arrives in any second at
+all: it's the cross green less the longest hold that the signal can give.
 
 **Buses never meet.** Each runs alone, so none queues behind another, takes its riders, or uses a
 green that was held for it.
@@ -81,9 +85,9 @@ all the signals share, such as seconds since midnight.
 | `extension_step` | The controller holds its green this many seconds at a time. It's a whole number, at least 1. It may be left out, and is then 1 |
 
 A signal holds its green for the fewest whole steps that get the bus through. The bus crosses in the
-second that it arrives, but the cross street pays for the whole hold, and "At worst" shows that. The
-whole hold also has to fit within `max_extension` and `cross_min_green`. So A, which can spare 6 s,
-holds its green for 4 s for a bus that needs 1 to 4 s, and stops one that needs 5 s.
+second that it arrives, but the cross street pays for the whole hold. The whole hold also has to fit
+within `max_extension` and `cross_min_green`. So A, which can spare 6 s, holds its green for 4 s for
+a bus that needs 1 to 4 s, and stops one that needs 5 s. At worst, its cross street keeps 20 s.
 
 With `departure`, as in examples/caracas.json, every answer is for exactly that second, and there's
 no table of periods. The best junctions for a bus that leaves half a minute later may be quite
@@ -119,6 +123,8 @@ At each light, whenever a bus arrives:
   allowed number of whole steps would let it through.
 - Every hold is a whole number of its signal's steps, and one step fewer wouldn't have got the bus
   through. With a step of 1, it's just the seconds that the bus needs.
+- No bus leaves the cross street less than "At worst", and a bus in some second leaves it just that.
+  It's never below the minimum green, or above "If on time".
 
 The figures, where "exact" means just what following every combination of delays would give:
 - Each second's arrival chance is exact, and they total one at every junction and at the end.
@@ -132,7 +138,7 @@ The figures, where "exact" means just what following every combination of delays
   longest delay at each stop and a whole red at each light.
 - "Median" and "95% within" are the shortest times within which at least that share of riders
   finish. "Fastest" and "Slowest" are the shortest and longest journeys that can happen.
-- "At worst" is the least green that any of the file's buses can leave the cross street, with each
+- "If on time" is the least green that any of the file's buses can leave the cross street, with each
   hold counted to the end of its step.
 
 Savings and the plan:
@@ -152,7 +158,7 @@ Names and limits:
 
 **The figures, savings and plan hold only for the departures, delays and lights in the file,** and
 with `--period`, only for those periods. Buses that leave a few seconds off their timetable may save
-much less, and may leave a cross street less than "At worst", though never less than its minimum.
+much less, and may leave a cross street less than "If on time", but never less than "At worst".
 A light beyond the route's end may take a saving back.
 
 The proofs also assume that buses never meet, and the rest of what's under "Decisions" in NOTES.md.

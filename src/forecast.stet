@@ -167,15 +167,14 @@ pub fn Junction.extension_chance(self) -> Fraction {
   @arrivals.chance(second => @crossing(second).extension > 0)
 }
 
-// The least green that any bus can leave the cross street.
-pub fn Junction.shortest_cross_green(self) -> Seconds {
-  claim @signal.cross_min_green <= result <= @signal.cross_green
+// The least green that the file's buses can leave the cross street, if they keep to its times.
+pub fn Junction.on_time_cross_green(self) -> Seconds {
+  claim @signal.cross_min_green <= @signal.worst_cross_green() <= result <= @signal.cross_green
 
   // What it takes from the cross street is whole steps. No bus takes more, and some bus needs the
   // last of them.
   spec taken = @signal.cross_green - result
   claim @signal.is_whole_steps(taken)
-  claim every arrival: Seconds { @signal.cross_green - @crossing(arrival).extension >= result }
   claim every second, _ in @arrivals.ways { not @signal.holds_beyond(taken, second, @is_equipped) }
   claim taken == 0 or any second, _ in @arrivals.ways {
     @signal.holds_beyond(taken - @signal.extension_step, second, @is_equipped)

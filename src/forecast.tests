@@ -32,7 +32,7 @@ fn expect_model(corridor: Corridor) {
       expect found.in_lowest_terms() == expected.in_lowest_terms()
     }
 
-    expect junction.shortest_cross_green()
+    expect junction.on_time_cross_green()
       == all.map(journey => journey.visits[at].cross_green).min()
     expect junction.arrivals.seconds()
       == Set.of(all.map(journey => journey.visits[at].arrival)).keys().sorted()

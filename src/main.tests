@@ -58,8 +58,8 @@ test "forecast claims no saving for seconds that the next light takes back" with
       95% within     85 s      85 s
       Slowest        85 s      85 s
 
-      Signal  Green held  Cross green  At worst  Minimum
-      A            75.0%         24 s      21 s     18 s
+      Signal  Green held  Cross green  If on time  At worst  Minimum
+      A            75.0%         24 s        21 s      18 s     18 s
       """)
   })
 }
@@ -97,9 +97,9 @@ test "plan finds two junctions that only help together" with scenarios {
       95% within     85 s      52 s
       Slowest        85 s      52 s
 
-      Signal  Green held  Cross green  At worst  Minimum
-      A            75.0%         24 s      21 s     18 s
-      B            75.0%         29 s      26 s     15 s
+      Signal  Green held  Cross green  If on time  At worst  Minimum
+      A            75.0%         24 s        21 s      18 s     18 s
+      B            75.0%         29 s        26 s      19 s     15 s
       """)
   })
 }
@@ -326,8 +326,8 @@ test "plan makes one choice for all the periods, by their riders" with scenarios
       95% within     58 s      58 s
       Slowest        58 s      58 s
 
-      Signal  Green held  Cross green  At worst  Minimum
-      B            90.0%         24 s      21 s     18 s
+      Signal  Green held  Cross green  If on time  At worst  Minimum
+      B            90.0%         24 s        21 s      18 s     18 s
 
       Period   Departures  Riders    Today  Equipped   Saving  Rider time saved
       Peak              4     900  58.00 s   30.00 s  28.00 s            7.00 h
@@ -366,9 +366,9 @@ test "an hour of starts on the Caracas route needs other junctions than one star
       95% within     498 s     494 s
       Slowest        540 s     534 s
 
-      Signal    Green held  Cross green  At worst  Minimum
-      Calle 45        8.6%         57 s      42 s     40 s
-      Calle 63        6.0%         54 s      42 s     35 s
+      Signal    Green held  Cross green  If on time  At worst  Minimum
+      Calle 45        8.6%         57 s        42 s      42 s     40 s
+      Calle 63        6.0%         54 s        42 s      42 s     35 s
 
       Period        Departures  Riders     Today  Equipped  Saving  Rider time saved
       Morning peak        3600   12000  431.69 s  425.35 s  6.34 s           21.13 h
@@ -440,8 +440,8 @@ test "plan can answer for one part of the day" with scenarios {
       95% within     58 s      48 s
       Slowest        58 s      48 s
 
-      Signal  Green held  Cross green  At worst  Minimum
-      A           100.0%         24 s      21 s     18 s
+      Signal  Green held  Cross green  If on time  At worst  Minimum
+      A           100.0%         24 s        21 s      18 s     18 s
 
       Period   Departures  Riders    Today  Equipped   Saving  Rider time saved
       Night             1     100  58.00 s   48.00 s  10.00 s            0.28 h
@@ -548,8 +548,8 @@ test "a bus that needs 1 s crosses at once, and costs the cross street a step" w
       95% within     60 s      30 s
       Slowest        60 s      30 s
 
-      Signal  Green held  Cross green  At worst  Minimum
-      A            75.0%         26 s      22 s     10 s
+      Signal  Green held  Cross green  If on time  At worst  Minimum
+      A            75.0%         26 s        22 s      14 s     10 s
       """)
   })
 }
@@ -570,8 +570,8 @@ test "a bus that needs just one step costs the cross street no more" with scenar
       95% within     60 s      33 s
       Slowest        60 s      33 s
 
-      Signal  Green held  Cross green  At worst  Minimum
-      A            50.0%         26 s      22 s     10 s
+      Signal  Green held  Cross green  If on time  At worst  Minimum
+      A            50.0%         26 s        22 s      14 s     10 s
       """)
   })
 }
@@ -592,8 +592,8 @@ test "a bus that needs a second more costs it two steps" with scenarios {
       95% within     60 s      60 s
       Slowest        60 s      60 s
 
-      Signal  Green held  Cross green  At worst  Minimum
-      A            25.0%         26 s      18 s     10 s
+      Signal  Green held  Cross green  If on time  At worst  Minimum
+      A            25.0%         26 s        18 s      14 s     10 s
       """)
   })
 }
@@ -605,7 +605,7 @@ test "no command counts on a hold whose last step doesn't fit" with scenarios {
     expect run_command("plan - -n 1", input: input).stdout.lines()[0]
       == "Equipping up to 1 junction from the candidates saves no time."
     expect run_command("forecast - -e A", input: input).stdout.lines().last()
-      == "A             0.0%         26 s      26 s     10 s"
+      == "A             0.0%         26 s        26 s      18 s     10 s"
     expect run_command("arrivals - -e A", input: input).stdout.lines().last()
       == "end,,60,1.000000000,1,1"
   })
@@ -658,8 +658,8 @@ test "a step of 1, or one at a signal that isn't equipped, changes nothing" with
       95% within     85 s      85 s
       Slowest        85 s      85 s
 
-      Signal  Green held  Cross green  At worst  Minimum
-      A            75.0%         26 s      23 s     10 s
+      Signal  Green held  Cross green  If on time  At worst  Minimum
+      A            75.0%         26 s        23 s      14 s     10 s
       """)
   })
 }
@@ -688,9 +688,9 @@ test "each signal holds a timetable's buses in its own steps" with scenarios {
       95% within     85 s      51 s
       Slowest        85 s      51 s
 
-      Signal  Green held  Cross green  At worst  Minimum
-      A            75.0%         26 s      20 s     10 s
-      B            75.0%         31 s      26 s     11 s
+      Signal  Green held  Cross green  If on time  At worst  Minimum
+      A            75.0%         26 s        20 s      14 s     10 s
+      B            75.0%         31 s        26 s      16 s     11 s
 
       Period   Departures  Riders    Today  Equipped   Saving  Rider time saved
       Peak              4    1200  73.88 s   49.50 s  24.38 s            8.13 h
@@ -739,6 +739,51 @@ test "At worst covers a bus that's off its timetable" with scenarios {
       Period   Departures  Riders     Today  Equipped  Saving  Rider time saved
       Peak             20    9000  460.63 s  456.79 s  3.83 s            9.58 h
       Overall          20    9000  460.63 s  456.79 s  3.83 s            9.58 h
+      """)
+  })
+}
+
+test "At worst is the longest hold in whole steps, which may be none" with scenarios {
+  // A can spare 10 s, B 7 s and C 12 s.
+  input = """
+    \{
+      "departure": 0,
+      "route": [
+        \{"type": "stop", "name": "Portal",
+          "delays": [\{"seconds": 10, "odds": 1}, \{"seconds": 16, "odds": 3}]},
+        \{"type": "travel", "seconds": 15},
+        \{"type": "signal", "name": "A", "cycle": 60, "offset": 0, "green": 30, "cross_green": 26,
+          "cross_min_green": 10, "max_extension": 10, "extension_step": 4},
+        \{"type": "travel", "seconds": 20},
+        \{"type": "signal", "name": "B", "cycle": 60, "offset": 40, "green": 30, "cross_green": 26,
+          "cross_min_green": 19, "max_extension": 12, "extension_step": 3},
+        \{"type": "travel", "seconds": 5},
+        \{"type": "signal", "name": "C", "cycle": 60, "offset": 40, "green": 30, "cross_green": 26,
+          "cross_min_green": 10, "max_extension": 12, "extension_step": 13}
+      ]
+    }
+    """
+
+  with_tool(() => {
+    expect run_command("forecast - -e A -e B -e C", input: input) == printed("""
+      Equipping A + B + C saves 36.75 s on the mean journey.
+
+      Signal  Stop chance  Equipped  Mean wait  Equipped
+      A             75.0%      0.0%    21.75 s    0.00 s
+      B             75.0%      0.0%    15.00 s    0.00 s
+      C              0.0%      0.0%     0.00 s    0.00 s
+
+      Journey       Today  Equipped
+      Mean        91.25 s   54.50 s
+      Fastest        50 s      50 s
+      Median        105 s      56 s
+      95% within    105 s      56 s
+      Slowest       105 s      56 s
+
+      Signal  Green held  Cross green  If on time  At worst  Minimum
+      A            75.0%         26 s        22 s      18 s     10 s
+      B             0.0%         26 s        26 s      20 s     19 s
+      C             0.0%         26 s        26 s      26 s     10 s
       """)
   })
 }

@@ -102,14 +102,17 @@ fn journey_table(headings: [Text], columns: [JourneyTimes]) -> Text {
 
 // What the bus's priority costs each cross street.
 fn extension_table(equipped: Forecast) -> Text {
-  var rows: List<List<Text>> = [["Signal", "Green held", "Cross green", "At worst", "Minimum"]]
+  var rows: List<List<Text>> = [
+    ["Signal", "Green held", "Cross green", "If on time", "At worst", "Minimum"],
+  ]
   for junction in equipped.junctions {
     if not junction.is_equipped { continue }
     rows.push([
       junction.signal.name,
       junction.extension_chance().as_percent(),
       "{junction.signal.cross_green} s",
-      "{junction.shortest_cross_green()} s",
+      "{junction.on_time_cross_green()} s",
+      "{junction.signal.worst_cross_green()} s",
       "{junction.signal.cross_min_green} s",
     ])
   }

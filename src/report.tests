@@ -26,14 +26,16 @@ fn journey_rows(columns: [List<Journey>]) -> List<Text> {
   rows
 }
 
-fn extension_rows(blocks: Blocks, all: [Journey]) -> List<Text> {
+fn extension_rows(corridor: Corridor, blocks: Blocks, all: [Journey]) -> List<Text> {
   var rows = List<Text>()
   for at, block in blocks {
     if not block.is_chosen { continue }
     usual = block.cross_min_green + block.cross_spare
     held = model.chance(all, bus => bus.visits[at].cross_green < usual).as_percent()
-    worst = all.map(bus => bus.visits[at].cross_green).min() else panic("there's a journey")
-    rows.push("S{at} {held} {usual} s {worst} s {block.cross_min_green} s")
+    on_time = all.map(bus => bus.visits[at].cross_green).min() else panic("there's a journey")
+    :signal(signal) = corridor.route[3 * at + 2] else panic("a block ends with its signal")
+    worst = model.worst_cross_green(signal)
+    rows.push("S{at} {held} {usual} s {on_time} s {worst} s {block.cross_min_green} s")
   }
 
   rows
@@ -103,8 +105,8 @@ fn expect_comparison(corridor: Corridor, blocks: Blocks) {
   expected += signal_rows(corridor.signal_names(), columns)
   expected += ["", "Journey Today Equipped"]
   expected += journey_rows(columns)
-  expected += ["", "Signal Green held Cross green At worst Minimum"]
-  expected += extension_rows(blocks, columns[1])
+  expected += ["", "Signal Green held Cross green If on time At worst Minimum"]
+  expected += extension_rows(corridor, blocks, columns[1])
   expected += period_table(corridor, "Today Equipped Saving Rider time saved", columns)
 
   report = comparison(forecast.run(corridor, []), forecast.run(corridor, corridor.candidates))

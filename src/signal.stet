@@ -67,6 +67,19 @@ pub fn Signal.longest_extension(self) -> Seconds {
   limit - limit % @extension_step
 }
 
+// The least green that any bus can leave the cross street, once the junction is equipped.
+pub fn Signal.worst_cross_green(self) -> Seconds {
+  claim result >= @cross_min_green
+  claim every arrival: Seconds { @cross_green - @crossing(arrival, true).extension >= result }
+
+  // A bus in some second of the cycle does leave it just that.
+  claim any arrival in 0..@cycle { @cross_green - @crossing(arrival, true).extension == result }
+
+  spec last_second = (@offset + @green + @longest_extension() - 1).floor_mod(@cycle)
+  prove @crossing(last_second, true).extension == @longest_extension()
+  @cross_green - @longest_extension()
+}
+
 // The green is held only if that gets the bus through, and for the fewest whole steps that do.
 pub fn Signal.crossing(self, arrival: Seconds, is_equipped: Bool) -> Crossing {
   claim arrival + result.wait == @leaving(arrival, is_equipped)
