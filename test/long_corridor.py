@@ -102,9 +102,10 @@ def check_long_corridor(corridor):
     assert listed_end == end
 
 
-short = make_corridor(signals=14, candidates=9, delays=20)
-long = make_corridor(signals=40, candidates=20, delays=60)
-check_search(short)
-check_search(with_steps(short))
-check_long_corridor(long)
-check_long_corridor(with_steps(long))
+if __name__ == "__main__":
+    short = make_corridor(signals=14, candidates=9, delays=20)
+    long = make_corridor(signals=40, candidates=20, delays=60)
+    check_search(short)
+    check_search(with_steps(short))
+    check_long_corridor(long)
+    check_long_corridor(with_steps(long))
