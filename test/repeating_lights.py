@@ -1,0 +1,45 @@
+#!/usr/bin/env python3
+"""Checks that a timetable of any shape costs little more than one repeat of the route's lights."""
+import math
+import random
+
+from long_corridor import make_corridor
+from timing import timed
+
+REPEATS = 40
+
+
+def draw_route(rng):
+    corridor = make_corridor(signals=24, candidates=3, delays=60)
+    del corridor["departure"]
+    cycles = rng.sample([60, 72, 80, 90, 120], 2)
+    for step in corridor["route"]:
+        if step["type"] == "signal":
+            step.update(cycle=rng.choice(cycles), green=30, cross_green=30)
+    return corridor
+
+
+def draw_timetable(rng, count, length):
+    """Periods that begin and end anywhere, may overlap, and come in any order."""
+    start = rng.randrange(10**9)
+    cuts = [start, *sorted(rng.sample(range(start + 1, start + length), count - 1)), start + length]
+    timetable = [
+        {
+            "name": f"From {first}", "first": first, "last": end + rng.randrange(-1, 20),
+            "every": rng.choice([1, 1, 2, 7]), "riders": rng.randint(1, 9000),
+        }
+        for first, end in zip(cuts, cuts[1:])
+    ]
+    return rng.sample(timetable, count)
+
+
+rng = random.Random(1)
+for count in (1, 3, 24, 200):
+    corridor = draw_route(rng)
+    repeat = math.lcm(*(step.get("cycle", 1) for step in corridor["route"]))
+    once = [{"name": "Once", "first": 0, "last": repeat - 1, "riders": 1}]
+    timetable = draw_timetable(rng, count, REPEATS * repeat)
+    for arguments in (["forecast"], ["plan", "-n", "1"]):
+        _, short = timed({**corridor, "timetable": once}, *arguments)
+        _, long = timed({**corridor, "timetable": timetable}, *arguments)
+        assert long < 4 * short, f"{arguments[0]}, {count} periods: {long:.1f} s, not {short:.1f} s"
