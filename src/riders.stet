@@ -4,7 +4,8 @@ import parallel
 import ./corridor { Step }
 import ./fraction { Fraction }
 import ./journeys { Measure, Timing, tally, tally_each, tally_riders, time_each, time_riders }
-import ./signal { Name, Seconds }
+import ./repeats { is_common_cycle }
+import ./signal { Name, PositiveSeconds, Seconds }
 import ./spread { Pool, Spread, onward }
 import ./timetable { Period }
 
@@ -75,80 +76,191 @@ pub fn mean_time(times: Spread) -> Fraction {
 }
 
 // Two buses that end in the same second may have left at different times, so a spread of all the
-// buses on the clock can't say how long a journey took. Each departure is followed by itself.
+// buses on the clock can't say how long a journey took. So one bus is followed by itself for each
+// phase of the lights, and stands for every departure in that phase, whatever its period.
 pub fn journey_times(periods: [Period], route: [Step], equipped: [Name]) -> JourneyTimes {
   require periods.size > 0
 
   claim result.is_exact(route, equipped, periods)
 
-  weights = timetable.weights(periods)
-  var overall = Pool(), period_means = List<Fraction>()
-  for at, period in periods {
-    invariant period_means.size == at
-    invariant every index, mean in period_means {
-      is_mean_of(mean, route, equipped, periods[index])
-    }
-
+  cycle = repeats.common_cycle(route)
+  phases = weights_by_phase(periods, cycle).entry_list()
+  var overall = Pool(), means = Map<Seconds, Fraction>(), done: Size = 0
+  while done < phases.size {
+    invariant done <= phases.size and are_means(means, route, equipped)
     invariant every timing: Timing {
-      onward(overall.ways.entry_list(), [], [], timing.from(0)) == periods[..at].sum(
-        each => each.weight_in(periods)
-          * time_each(each.exact_departures(), route, equipped, timing)
-      )
+      onward(overall.ways.entry_list(), [], [], timing.from(0))
+        == time_weighted(phases[..done], route, equipped, timing)
     }
 
-    times = pooled_times(period.departures(), route, equipped)
-    proof spread.sums_agree(times)
-    overall.add(times, weights[at])
-    period_means.push(mean_time(times))
-  }
-
-  JourneyTimes { overall: overall.finish(), period_means }
-}
-
-// Enough departures to keep every core busy, and few enough to hold their spreads at once.
-const batch_size = 512
-
-fn pooled_times(departures: [Seconds], route: [Step], equipped: [Name]) -> Spread {
-  require departures.size > 0
-  claim every timing: Timing {
-    result.sum_of(timing.from(0)) == time_each(departures, route, equipped, timing)
-  }
-
-  var pool = Pool(), done: Size = 0
-  while done < departures.size {
-    invariant done <= departures.size
-    invariant every timing: Timing {
-      onward(pool.ways.entry_list(), [], [], timing.from(0))
-        == time_each(departures[..done], route, equipped, timing)
-    }
-
-    batch = departures[done..].first_items(batch_size)
-    prove departures[..done + batch.size] == departures[..done] + batch
-    add_times(edit pool, batch, route, equipped)
+    batch = phases[done..].first_items(batch_size)
+    prove phases[..done + batch.size] == phases[..done] + batch
+    add_times(edit overall, edit means, batch, route, equipped)
     done += batch.size
   }
 
-  pool.finish()
+  JourneyTimes {
+    overall: overall.finish(),
+    period_means: periods.map(period => period_mean(period, cycle, means)),
+  }
 }
 
-fn add_times(edit pool: Pool, departures: [Seconds], route: [Step], equipped: [Name]) {
+// Adds up `timing` over the journeys that begin in these seconds, each multiplied by its weight.
+spec fn time_weighted(
+  starts: [MapEntry<Seconds, Integer>],
+  route: [Step],
+  equipped: [Name],
+  timing: Timing,
+) -> Int {
+  starts.sum(
+    start => start.value.value() * tally(route, equipped, start.key, timing.from(start.key))
+  )
+}
+
+// Whether each of these is the mean journey of a bus that leaves in its second.
+spec fn are_means(means: Map<Seconds, Fraction>, route: [Step], equipped: [Name]) -> Bool {
+  every second, mean in means {
+    mean.numerator.value() == tally(route, equipped, second, Timing.duration.from(second))
+      and mean.denominator.value() == tally(route, equipped, second, Timing.count.from(second))
+  }
+}
+
+fn weights_by_phase(periods: [Period], cycle: PositiveSeconds?) -> Map<Seconds, Integer> {
+  claim every route: List<Step>, equipped: List<Name>, timing: Timing {
+    if is_common_cycle(route, cycle) {
+      time_weighted(result.entry_list(), route, equipped, timing)
+        == time_riders(route, equipped, periods, timing)
+    }
+  }
+
+  weights = timetable.weights(periods)
+  var phases = Map<Seconds, Integer>()
+  for at, period in periods {
+    invariant every route: List<Step>, equipped: List<Name>, timing: Timing {
+      if is_common_cycle(route, cycle) {
+        time_weighted(phases.entry_list(), route, equipped, timing) == periods[..at].sum(
+          each => each.weight_in(periods)
+            * time_each(each.exact_departures(), route, equipped, timing)
+        )
+      }
+    }
+
+    add_phases(edit phases, period.departures(), cycle, weights[at])
+  }
+
+  phases
+}
+
+fn add_phases(
+  edit phases: Map<Seconds, Integer>,
+  departures: [Seconds],
+  cycle: PositiveSeconds?,
+  weight: Integer,
+) {
+  claim every route: List<Step>, equipped: List<Name>, timing: Timing {
+    if is_common_cycle(route, cycle) {
+      time_weighted(phases.entry_list(), route, equipped, timing)
+        == time_weighted((old phases).entry_list(), route, equipped, timing)
+          + weight.value() * time_each(departures, route, equipped, timing)
+    }
+  }
+
+  for at, departure in departures {
+    invariant every route: List<Step>, equipped: List<Name>, timing: Timing {
+      if is_common_cycle(route, cycle) {
+        time_weighted(phases.entry_list(), route, equipped, timing)
+          == time_weighted((old phases).entry_list(), route, equipped, timing)
+            + weight.value() * time_each(departures[..at], route, equipped, timing)
+      }
+    }
+
+    add_weight(edit phases, repeats.phase(departure, cycle), weight)
+  }
+}
+
+fn add_weight(edit phases: Map<Seconds, Integer>, phase: Seconds, weight: Integer) {
+  claim every route: List<Step>, equipped: List<Name>, timing: Timing {
+    time_weighted(phases.entry_list(), route, equipped, timing)
+      == time_weighted((old phases).entry_list(), route, equipped, timing)
+        + weight.value() * tally(route, equipped, phase, timing.from(phase))
+  }
+
+  edit total = phases.get_or_insert(phase, Integer.from_int(0))
+  total = total.add(weight)
+
+  spec before = (old phases).entry_list()
+  spec now = phases[phase]
+  prove phases.entry_list() == map_with_entry(before, phase, now)
+  prove every route: List<Step>, equipped: List<Name>, timing: Timing {
+    time_weighted(phases.entry_list(), route, equipped, timing)
+      == time_weighted(before, route, equipped, timing)
+        + weight.value() * tally(route, equipped, phase, timing.from(phase))
+  } by {
+    map_sum_with(
+      before,
+      phase,
+      now,
+      start => start.value.value() * tally(route, equipped, start.key, timing.from(start.key)),
+    )
+  }
+}
+
+// Enough phases to keep every core busy, and few enough to hold their spreads at once.
+const batch_size = 512
+
+fn add_times(
+  edit pool: Pool,
+  edit means: Map<Seconds, Fraction>,
+  phases: [MapEntry<Seconds, Integer>],
+  route: [Step],
+  equipped: [Name],
+) {
+  claim if are_means(old means, route, equipped) { are_means(means, route, equipped) }
   claim every timing: Timing {
     onward(pool.ways.entry_list(), [], [], timing.from(0))
       == onward((old pool).ways.entry_list(), [], [], timing.from(0))
-        + time_each(departures, route, equipped, timing)
+        + time_weighted(phases, route, equipped, timing)
   }
 
-  each_bus = parallel.map(departures, departure => times_of(departure, route, equipped))
+  each_bus = parallel.map(phases, phase => times_of(phase.key, route, equipped))
   for at, times in each_bus {
+    invariant if are_means(old means, route, equipped) { are_means(means, route, equipped) }
     invariant every timing: Timing {
       onward(pool.ways.entry_list(), [], [], timing.from(0))
         == onward((old pool).ways.entry_list(), [], [], timing.from(0))
-          + time_each(departures[..at], route, equipped, timing)
+          + time_weighted(phases[..at], route, equipped, timing)
     }
 
     proof spread.sums_agree(times)
-    pool.add(times, Integer.from_int(1))
+    pool.add(times, phases[at].value)
+    means[phases[at].key] = mean_time(times)
   }
+}
+
+fn period_mean(period: Period, cycle: PositiveSeconds?, means: Map<Seconds, Fraction>) -> Fraction {
+  claim every route: List<Step>, equipped: List<Name> {
+    if is_common_cycle(route, cycle) and are_means(means, route, equipped) {
+      is_mean_of(result, route, equipped, period)
+    }
+  }
+
+  // Every bus's mean is out of the same total odds, so adding up both parts averages them.
+  var seconds = Integer.from_int(0), odds = Integer.from_int(0)
+  departures = period.departures()
+  for at, departure in departures {
+    invariant every route: List<Step>, equipped: List<Name> {
+      if is_common_cycle(route, cycle) and are_means(means, route, equipped) {
+        seconds.value() == time_each(departures[..at], route, equipped, :duration)
+          and odds.value() == time_each(departures[..at], route, equipped, :count)
+      }
+    }
+
+    mean = means[repeats.phase(departure, cycle)]
+    seconds = seconds.add(mean.numerator)
+    odds = odds.add(mean.denominator)
+  }
+
+  Fraction(seconds, odds)
 }
 
 fn times_of(departure: Seconds, route: [Step], equipped: [Name]) -> Spread {

@@ -26,3 +26,15 @@ test "a journey is timed from its own bus's departure" {
   expect today.period_means.map(mean => mean.as_seconds()) == ["22.50 s", "5.00 s"]
   expect listing(journey_times(periods, route, ["A"]).overall) == "5:7/8 15:1/8"
 }
+
+test "buses in the same phase of the lights keep their own periods' riders and means" {
+  // A bus that leaves 50 s into a minute waits 10 s, and one that leaves 10 s later doesn't wait.
+  periods = [
+    Period { name: "Early", first: 50, last: 60, interval: 10, riders: 2 },
+    Period { name: "Late", first: 110, last: 230, interval: 60, riders: 3 },
+  ]
+
+  times = journey_times(periods, [light("A", 0, 30)], [])
+  expect listing(times.overall) == "0:6/30 10:24/30"
+  expect times.period_means.map(mean => mean.as_seconds()) == ["5.00 s", "10.00 s"]
+}

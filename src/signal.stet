@@ -140,3 +140,10 @@ pub proof fn never_overtaken(
 
   claim signal.leaving(early, early_is_equipped) <= signal.leaving(late, late_is_equipped)
 }
+
+// A bus that arrives a whole number of cycles later leaves just that much later.
+pub proof fn same_each_cycle(signal: Signal, arrival: Int, shift: Int, is_equipped: Bool) {
+  require shift % signal.cycle == 0
+
+  claim signal.leaving(arrival + shift, is_equipped) == signal.leaving(arrival, is_equipped) + shift
+}
