@@ -128,6 +128,9 @@ pub fn read(source: [u8]) -> Corridor {
 
   claim if succeeds { are_allowed(result.periods()) }
 
+  // However the file splits a stop's delays into rows, no command has more to work through.
+  claim if succeeds { has_fewest_rows(result.route) }
+
   text = source.utf8() else fail Problem.not_utf8
   corridor = json.decode_strict<Corridor>(text) catch error {
     fail Problem.malformed(error, error.offset.map(at => scan.position(text, at).line))
@@ -138,6 +141,20 @@ pub fn read(source: [u8]) -> Corridor {
   check_periods(corridor.periods())
   corridor.check_length()
   corridor
+}
+
+// Whether each stop lists only delays that can happen, and lists one again only when its earlier
+// rows can hold no more odds.
+spec fn has_fewest_rows(steps: [Step]) -> Bool {
+  every step in steps {
+    if step is :stop(stop) {
+      every at, delay in stop.delays {
+        delay.odds > 0 and every earlier in stop.delays[..at] {
+          earlier.seconds != delay.seconds or earlier.odds == Int.max_value()
+        }
+      }
+    }
+  }
 }
 
 // Whether the periods' names differ, and they have no more departures than the limit.

@@ -2,8 +2,8 @@
 import json
 import random
 import server/scenarios { CommandResult, run_command }
-import ./corridor { Delay, Step }
-import ./model { Blocks, FewBlocks, Services, Small, light }
+import ./corridor { Delay, Step, Stop }
+import ./model { Block, Blocks, FewBlocks, Services, Small, light }
 import ./signal { Seconds }
 import ./timetable { Period, Timetable }
 
@@ -204,6 +204,39 @@ test "a delay with odds of 0 changes no answer, however long it is" (
   }
 
   expect every_report(padded) == every_report(plain)
+}
+
+// A row of a stop's delays. Two huge ones add up past 64 bits.
+data Row { seconds: Small, odds: Small, is_huge: Bool }
+
+test "reading a stop's rows changes no answer, and leaves as few as their odds fit in" (
+  rows: List<Row>,
+  services: Services,
+  block: Block,
+) {
+  var written = each(model.corridor_of(0, [block]), model.timetabled(services, [block]))
+  written.candidates = written.signal_names()
+  :stop(stop) = written.route[0] else panic("a block begins with its stop")
+  delays = stop.delays + rows.map(row => {
+    Delay {
+      seconds: row.seconds,
+      odds: if row.is_huge { Int.max_value() - row.odds } else { row.odds },
+    }
+  })
+
+  written.route[0] = :stop(Stop { ..stop, delays })
+  expect every_report(written) == [
+    plan_report(written, 3),
+    forecast_report(written, written.candidates),
+    arrivals_report(written, written.candidates),
+  ]
+
+  :stop(kept) = corridor.read(json.encode(written)).route[0] else panic("it's still a stop")
+  for seconds in 0..=5 {
+    total = delays.sum(delay => if delay.seconds == seconds { i128(delay.odds) } else { 0 })
+    fewest = (total + Int.max_value() - 1) / Int.max_value()
+    expect kept.delays.count(delay => delay.seconds == seconds) == fewest
+  }
 }
 
 test "plan says when equipment would be wasted" with scenarios {
