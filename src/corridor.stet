@@ -3,6 +3,7 @@ import big { Integer }
 import json { Json }
 import scan
 import ./journeys { Measure, tally, tally_after }
+import ./rows { has_fewest_rows }
 import ./signal { Name, Seconds, Signal }
 import ./timetable { Period, Timetable, max_departures }
 
@@ -140,21 +141,7 @@ pub fn read(source: [u8]) -> Corridor {
   corridor.check_choice(corridor.candidates)
   check_periods(corridor.periods())
   corridor.check_length()
-  corridor
-}
-
-// Whether each stop lists only delays that can happen, and lists one again only when its earlier
-// rows can hold no more odds.
-spec fn has_fewest_rows(steps: [Step]) -> Bool {
-  every step in steps {
-    if step is :stop(stop) {
-      every at, delay in stop.delays {
-        delay.odds > 0 and every earlier in stop.delays[..at] {
-          earlier.seconds != delay.seconds or earlier.odds == Int.max_value()
-        }
-      }
-    }
-  }
+  Corridor { ..corridor, route: rows.add_up(corridor.route) }
 }
 
 // Whether the periods' names differ, and they have no more departures than the limit.
