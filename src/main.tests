@@ -1008,3 +1008,29 @@ test "those lines come before a plan that saves no time, and in no other command
     expect other.exit_code == 0 and other.stderr == "" and not other.stdout.contains("never")
   })
 }
+
+test "plan begins by naming just the candidates that hold for no bus in any second" (
+  departure: Small,
+  blocks: Blocks,
+) {
+  var road = model.corridor_of(departure, blocks)
+  road.route.push(light("Last", 0, 30))
+  road.candidates.push("Last")
+  road.candidates.reverse()
+
+  var expected = List<Text>()
+  for at, block in blocks {
+    :signal(signal) = road.route[3 * at + 2] else panic("a block ends with its signal")
+    if not block.is_chosen or model.worst_cross_green(signal) < signal.cross_green { continue }
+    spare = min(block.max_extension, block.cross_spare)
+    step = signal.extension_step
+    expected.push(
+      "S{at} can never hold its green: it can spare {spare} s, and its step is {step} s."
+    )
+  }
+
+  if not expected.is_empty() { expected.push("") }
+  lines = plan_report(road, 1).lines()
+  expect lines.first_items(expected.size).join("\n") == expected.join("\n")
+  expect lines[expected.size].contains(" up to 1 junction ")
+}
