@@ -51,7 +51,10 @@ None. The owner has settled the earlier ones, which are under "Decisions".
 - Rule 1 is about the whole hold, and a step is never cut short to meet it. So with a step of 4 and
   room for 10 s, the longest hold is 8 s, and a bus that needs 9 s gets none and stops.
 - An `extension_step` that's longer than any allowed hold is accepted, and that signal never holds
-  its green.
+  its green. If it's a candidate, `plan` says so first, even if the plan saves no time. Those lines
+  are in the route's order, and the other commands don't print them.
+- What a signal can spare is the lesser of `max_extension` and `cross_green` less `cross_min_green`.
+  It may be 0, and `plan` names such a candidate too.
 - `plan` never recommends a junction that adds nothing. Between equal savings it takes the fewest
   junctions, and then those that come first on the route.
 - `--equip` takes any signal on the route, even one that isn't a candidate.

@@ -12,7 +12,8 @@ Build it with `stet release -o out/green-lights`, and then:
     out/green-lights arrivals examples/caracas-day.json --equip "Calle 34"
 
 - `plan` finds the candidates that shorten the riders' mean journey most, and shows their forecast.
-  It makes one choice for all the periods.
+  It makes one choice for all the periods. It begins with a line for each candidate that can never
+  hold its green, because it can spare less than one step.
 - `forecast` shows the chance of stopping at each light and the journey times. With `--equip`, it
   sets them beside today's, and shows what the extensions cost each cross street.
 - `arrivals` lists, as CSV, the chance of reaching each signal and the route's end in each second of

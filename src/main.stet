@@ -42,7 +42,7 @@ fn plan_report(road: Corridor, budget: Count) -> Text {
 
   // The search gives only names. Each figure that's printed comes from a run of the whole route.
   choices = search.best_choices(road, budget).map(equipped => forecast.run(road, equipped))
-  report.recommendation(forecast.run(road, []), choices, budget)
+  report.warnings(road) + report.recommendation(forecast.run(road, []), choices, budget)
 }
 
 fn forecast_report(road: Corridor, equipped: [Name]) -> Text {

@@ -2,6 +2,7 @@
 import big { Integer }
 import printf
 import unicode
+import ./corridor { Corridor }
 import ./forecast { Forecast }
 import ./fraction { Fraction }
 import ./riders { JourneyTimes }
@@ -43,6 +44,20 @@ pub fn comparison(today: Forecast, equipped: Forecast) -> Text {
   }
 
   parts.join("\n")
+}
+
+// A line for each candidate that no bus could ever use, and then a blank one, if there are any.
+pub fn warnings(corridor: Corridor) -> Text {
+  var lines = List<List<Text>>()
+  for step in corridor.route {
+    :signal(signal) = step else continue
+    if signal.longest_extension() > 0 or not corridor.candidates.has(signal.name) { continue }
+    reason = "it can spare {signal.spare()} s, and its step is {signal.extension_step} s"
+    lines.push(["{signal.name} can never hold its green: {reason}."])
+  }
+
+  // As a table of one column, they show each name just as the other tables do.
+  if lines.is_empty() { "" } else { "{format(lines)}\n" }
 }
 
 // `choices` has the best forecast for each number of junctions that's worth equipping, fewest

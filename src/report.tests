@@ -1,5 +1,6 @@
-import ./corridor { Corridor, Delay, Stop }
+import ./corridor { Delay, Step, Stop }
 import ./model { Block, Blocks, FewBlocks, Journey, Services, Small, light }
+import ./signal { Signal }
 
 // The lines of a report, with one space between their words.
 fn plain_lines(report: Str) -> List<Text> {
@@ -147,6 +148,18 @@ test "a period's name can't either" {
   report = summary(forecast.run(Corridor { timetable: [period], route: [] }, []))
   expect plain_lines(report).last_items(2)
     == ["A\u{fffd}[2J\u{fffd}B 1 1 0.00 s", "Overall 1 1 0.00 s"]
+}
+
+test "a warning shows a signal's name as the tables do" {
+  name: Name = " A\u{1b}[2J\nB\u{200e}\u{202e}"
+  :signal(signal) = light(name, 0, 30) else panic("it's a signal")
+  route: List<Step> = [:signal(Signal { ..signal, extension_step: 11 })]
+  corridor = Corridor { departure: 0, route, candidates: [name] }
+
+  shown = " A\u{fffd}[2J\u{fffd}B\u{fffd}"
+  expect summary(forecast.run(corridor, [])).lines()[1].starts_with("{shown}  ")
+  expect warnings(corridor)
+    == "{shown} can never hold its green: it can spare 10 s, and its step is 11 s.\n\n"
 }
 
 test "riders are counted beyond 64 bits, and their hours come from the exact saving" {

@@ -59,12 +59,18 @@ pub spec fn Signal.holds_beyond(self, extension: Int, arrival: Int, is_equipped:
   not @stops(arrival, is_equipped) and not @is_green(arrival, extension)
 }
 
+// What the team's limit and the cross street's minimum leave for a hold, before steps are counted.
+pub fn Signal.spare(self) -> Seconds {
+  claim @allows(result) and not @allows(result + 1)
+
+  min(@max_extension, @cross_green - @cross_min_green)
+}
+
 // The longest that the green can be held, once the junction is equipped.
 pub fn Signal.longest_extension(self) -> Seconds {
   claim @is_whole_steps(result) and @allows(result) and not @allows(result + @extension_step)
 
-  limit = min(@max_extension, @cross_green - @cross_min_green)
-  limit - limit % @extension_step
+  @spare() - @spare() % @extension_step
 }
 
 // The least green that any bus can leave the cross street, once the junction is equipped.
