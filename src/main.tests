@@ -1034,3 +1034,15 @@ test "plan begins by naming just the candidates that hold for no bus in any seco
   expect lines.first_items(expected.size).join("\n") == expected.join("\n")
   expect lines[expected.size].contains(" up to 1 junction ")
 }
+
+test "an unknown field is named, and its line is given once" with scenarios {
+  input = `{"departure": 0, "route": [{"type": "travel", "seconds": 15}, `
+    + `{"type": "signal", "name": "A", "cycle": 60, "offset": 0, "green": 30, "cross_green": 26, `
+    + `"cross_min_green": 10, "max_extension": 12, "comment": "new mast"}]}`
+  with_tool(() => {
+    expect run_command("forecast -", input: input)
+      == refused(1, `line 1: "route[1]": "comment" isn't allowed here`)
+    expect run_command("forecast -", input: input.replace("comment", `a\n\u001bb`))
+      == refused(1, `line 1: "route[1]": "a\n\x1bb" isn't allowed here`)
+  })
+}
