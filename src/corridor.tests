@@ -46,6 +46,48 @@ test "a minimum green that's missing or misspelled isn't taken to be 0" {
     == `line 8: "route[2]": line 8: the name at column 26 isn't allowed here. Did you mean cross_green?`
 }
 
+// Each kind of object in a corridor, by its path and a field that it has.
+table Place | path: Str                | field: Str {
+  top       | ""                       | `"timetable"`
+  period    | `"timetable[0]": `       | `"riders"`
+  stop      | `"route[0]": `           | `"type": "stop"`
+  delay     | `"route[0].delays[0]": ` | `"odds"`
+  travel    | `"route[1]": `           | `"seconds": 40`
+  signal    | `"route[3]": `           | `"max_extension": 0`
+}
+
+test "any unknown field is named, wherever it is, with the line of its name" (
+  place: Place,
+  ending: Text,
+) {
+  // This is too far from every field's name to be taken for a misspelling.
+  name = "what's this?{ending}"
+  gap = each("", " \t", "\r\n\n ")
+  value = each(`"new: \"mast\""`, `{"a": [1]}`, "null")
+  source = each("", "\u{feff}")
+    + example.replace(`"departure": 5`, "\"timetable\": [{period_json("A", 0, 0)}]")
+  (before, some(after)) = source.cut_text(place.field) else panic("the example has the field")
+
+  _ = read("{before}{json.quote(name)}{gap}:{gap}{value}, {place.field}{after}") catch problem {
+    line = before.count("\n") + 1
+    expect problem.message() == "line {line}: {place.path}\"{name}\" isn't allowed here"
+    return
+  }
+
+  panic("the field was accepted")
+}
+
+test "a field that's misspelled or repeated is named too" {
+  expect refusal(`"green": 30`, each(`"gren": 30`, `"gr\u0065n": 30`))
+    == `line 7: "route[2]": "gren" isn't allowed here. Did you mean green?`
+  expect refusal("candidates", "candidate")
+    == `line 3: "candidate" isn't allowed here. Did you mean candidates?`
+  expect refusal(`"seconds": 40`, `"seconds": 40, "seconds": 4`)
+    == `line 6: "route[1].seconds": appears twice`
+  expect refusal(`"seconds": 40`, `"seconds": 40, "type": "stop"`)
+    == `line 6: "route[1].type": appears twice`
+}
+
 // The message for the example, once its first signal has this step.
 fn step_refusal(step: Str) -> Text {
   refusal(`"max_extension": 8`, "\"max_extension\": 8, \"extension_step\": {step}")
