@@ -58,7 +58,9 @@ None. The owner has settled the earlier ones, which are under "Decisions".
 - `plan` never recommends a junction that adds nothing. Between equal savings it takes the fewest
   junctions, and then those that come first on the route.
 - `--equip` takes any signal on the route, even one that isn't a candidate.
-- Signal names have to differ. An unknown field is refused.
+- Signal names have to differ.
+- An unknown field is refused. The message gives the line of its name, the object that it's in, the
+  name, and any field that it may be a misspelling of.
 - A delay may be listed twice, and its odds then add up. A delay with odds of 0 never happens, so it
   doesn't count as the fastest or the slowest.
 - The median and "95% within" are the first second by which at least that share of journeys has

@@ -1,8 +1,8 @@
 // The corridor that the signal team describes, and how it's read from JSON.
 import big { Integer }
 import json { Json }
-import scan
 import ./journeys { Measure, tally, tally_after }
+import ./json_errors
 import ./rows { has_fewest_rows }
 import ./signal { Name, Seconds, Signal }
 import ./timetable { Period, Timetable, max_departures }
@@ -94,7 +94,7 @@ pub spec fn Corridor.is_choice(self, names: [Name]) -> Bool {
 
 pub type Problem =
   | not_utf8
-  | malformed(json.Error, line: Int?)
+  | malformed(Text)
   | repeated_signal(Text)
   | unknown_signal(Text)
   | repeated_choice(Text)
@@ -108,8 +108,7 @@ pub type Problem =
 pub fn Problem.message(self) -> Text {
   match self {
     :not_utf8 => "the corridor isn't UTF-8 text"
-    :malformed(error, some(line)) => "line {line}: {error}"
-    :malformed(error, none) => "{error}"
+    :malformed(message) => message
     :repeated_signal(name) => "two signals are named \"{name}\""
     :unknown_signal(name) => "the route has no signal named \"{name}\""
     :repeated_choice(name) => "\"{name}\" is listed twice"
@@ -134,7 +133,7 @@ pub fn read(source: [u8]) -> Corridor {
 
   text = source.utf8() else fail Problem.not_utf8
   corridor = json.decode_strict<Corridor>(text) catch error {
-    fail Problem.malformed(error, error.offset.map(at => scan.position(text, at).line))
+    fail Problem.malformed(json_errors.describe(error, text))
   }
 
   if first_repeat(corridor.signal_names()) is some(name) { fail Problem.repeated_signal(name) }

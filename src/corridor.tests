@@ -43,7 +43,7 @@ test "an impossible signal plan is refused" {
 test "a minimum green that's missing or misspelled isn't taken to be 0" {
   expect refusal(`"cross_min_green": 15,`, "") == `line 7: "route[2].cross_min_green": is needed`
   expect refusal(`"cross_min_green": 15`, `"cross_min": 15`)
-    == `line 8: "route[2]": line 8: the name at column 26 isn't allowed here. Did you mean cross_green?`
+    == `line 8: "route[2]": "cross_min" isn't allowed here. Did you mean cross_green?`
 }
 
 // Each kind of object in a corridor, by its path and a field that it has.

@@ -1043,6 +1043,6 @@ test "an unknown field is named, and its line is given once" with scenarios {
     expect run_command("forecast -", input: input)
       == refused(1, `line 1: "route[1]": "comment" isn't allowed here`)
     expect run_command("forecast -", input: input.replace("comment", `a\n\u001bb`))
-      == refused(1, `line 1: "route[1]": "a\n\x1bb" isn't allowed here`)
+      == refused(1, `line 1: "route[1]": "a\x0a\x1bb" isn't allowed here`)
   })
 }
