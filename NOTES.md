@@ -21,14 +21,20 @@ None. The owner has settled the earlier ones, which are under "Decisions".
     any number of seconds.
 11. No bus, whenever it arrives, leaves a cross street less than "At worst", and that's never below
     its minimum.
+12. How a stop's delays are split into rows changes no figure and no recommendation.
 
 ## Other rules
 ### Decisions
-- A `departure` is a known second. A bus that may leave in any second is a period of a `timetable`.
+- Departures and travel times are exact. A bus that may leave in any second is a period of a
+  `timetable` without `every`.
 - The cross street pays for an extension in the same cycle, so the bus's next green starts on time.
   A red is never cut short, and there are no queues: a bus goes as soon as it's green.
-- "Best" means the shortest mean journey to the route's end. A light beyond the end isn't known, so
-  a route should include every light that could take a gain back.
+- A last step that doesn't fit gives no hold. So with a step of 4 and room for 10 s, the longest
+  hold is 8 s, and a bus that needs 9 s gets none and stops.
+- "Green held" is a share of riders, since a period without `every` doesn't say how many buses run.
+- "Best" means the shortest mean journey to the route's end, which is where the file says. A light
+  beyond it isn't known, so a route should include every light that could take a gain back.
+- `plan` recommends any saving above zero, even one that prints as `<0.01 s`.
 - Each stop's delay is independent of the others, and of how late the bus is.
 - The search has no cap on its time or memory.
 - `arrivals` is plain UTF-8, with no byte-order mark.
@@ -48,8 +54,7 @@ None. The owner has settled the earlier ones, which are under "Decisions".
   more, and so one step. Crossing takes no time.
 - A green is held only if that gets the bus through, and only to the end of the step in which it
   crosses. The cross street pays for all of that step.
-- Rule 1 is about the whole hold, and a step is never cut short to meet it. So with a step of 4 and
-  room for 10 s, the longest hold is 8 s, and a bus that needs 9 s gets none and stops.
+- Rule 1 is about the whole hold, and a step is never cut short to meet it.
 - An `extension_step` that's longer than any allowed hold is accepted, and that signal never holds
   its green. If it's a candidate, `plan` says so first, even if the plan saves no time. Those lines
   are in the route's order, and the other commands don't print them.
@@ -61,8 +66,8 @@ None. The owner has settled the earlier ones, which are under "Decisions".
 - Signal names have to differ.
 - An unknown field is refused. The message gives the line of its name, the object that it's in, the
   name, and any field that it may be a misspelling of.
-- A delay may be listed twice, and its odds then add up. A delay with odds of 0 never happens, so it
-  doesn't count as the fastest or the slowest.
+- A delay may be listed twice, and its odds then add up, even past 64 bits. A delay with odds of 0
+  never happens, so it doesn't count as the fastest or the slowest.
 - The median and "95% within" are the first second by which at least that share of journeys has
   ended.
 - Figures are rounded to the nearest only as they're printed, so two printed means may differ from

@@ -95,27 +95,42 @@ no table of periods. The best junctions for a bus that leaves half a minute late
 different, so use a timetable to decide what to buy.
 
 `plan` tries every combination, so keep the list of candidates short and the budget small. Nothing
-limits its time or memory. These rough figures are for four cores, one departure, and 60 delays
-at each stop:
+limits its time or memory. These rough figures are for four idle cores, one departure, and 60
+different delays at each stop:
 
 | Junctions | Candidates | Signals | Time | Memory |
 |-|-|-|-|-|
-| 5 | 20 | 40 | 1.5 s | 0.1 GB |
-| 20 | 20 | 40 | 25 s | 0.2 GB |
-| 6 | 30 | 60 | 45 s | 2 GB |
-| 5 | 40 | 40 | 45 s | 3.5 GB |
-| 24 | 24 | 40 | over 3 minutes | 0.7 GB |
+| 5 | 20 | 40 | 0.5 s | 0.1 GB |
+| 20 | 20 | 40 | 8 s | 0.2 GB |
+| 6 | 30 | 60 | 15 s | 2 GB |
+| 5 | 40 | 40 | 16 s | 3.5 GB |
+| 24 | 24 | 40 | 150 s | 0.7 GB |
 
-A timetable costs more, and most of all when its buses are minutes apart over a long time. These
-are for 5 junctions:
+A timetable costs the search more, by the length of time that its buses cover. These are for 5
+junctions:
 
 | Route | Departures | Time | Memory |
 |-|-|-|-|
-| Caracas | 86,400, one in each second of a day | 2 s | 0.2 GB |
-| Caracas | 100,000, each in its own period | 8 s | 0.4 GB |
-| Caracas | 100,000, ten minutes apart | 55 s | 4.4 GB |
-| 20 candidates among 40 signals | 60, a minute apart | 4 s | 0.5 GB |
-| 20 candidates among 40 signals | 360, three minutes apart | 65 s | 6.7 GB |
+| Caracas | 86,400, one in each second of a day | 1 s | 0.2 GB |
+| Caracas | 100,000, each in its own period | 1.5 s | 0.4 GB |
+| Caracas | 100,000, ten minutes apart | 20 s | 2.7 GB |
+| 20 candidates among 40 signals | 60, a minute apart | 3 s | 0.6 GB |
+| 20 candidates among 40 signals | 360, three minutes apart | 55 s | 7.3 GB |
+
+The lights repeat after the least common multiple of their cycles, and buses that leave a whole
+number of repeats apart are timed only once, whatever periods they're in. **Lights that don't repeat
+within the timetable are slow,** since each departure then has to be followed by itself. These are
+for the 40 signals, and a bus in any second of a day:
+
+| Cycles | Repeat after | Command | Time | Memory |
+|-|-|-|-|-|
+| 90, 100 and 120 s | 1,800 s | `forecast` | 5 s | 0.3 GB |
+| 90, 100 and 120 s | 1,800 s | `plan -n 1` | 14 s | 0.5 GB |
+| Those, and 127, 131 and 137 s | over a century | `forecast` | 2 minutes | 0.3 GB |
+
+A stop's delays may be a log with a row for each observed bus. Rows with the same `seconds` are
+added up as they're read, so examples/caracas-day.json with 5,000 rows and 60 different delays at
+each stop takes about a second to plan.
 
 ## What's proved
 At each light, whenever a bus arrives:
@@ -129,6 +144,8 @@ At each light, whenever a bus arrives:
 
 The figures, where "exact" means just what following every combination of delays would give:
 - Each second's arrival chance is exact, and they total one at every junction and at the end.
+- Adding up a stop's rows keeps each delay's total odds, and changes no journey. A delay is left
+  with one row, unless its odds pass 64 bits.
 - Each light's stop chance, mean wait and chance of a held green are exact.
 - A period has just the departures that its `first`, `last` and `every` give. They share its riders
   equally, and none is lost to rounding.
@@ -157,10 +174,11 @@ Names and limits:
 - The names given to `--equip` or `--period` are refused if one is unknown or listed twice, and
   accepted otherwise. `--period` keeps just those periods, in the file's order.
 
-**The figures, savings and plan hold only for the departures, delays and lights in the file,** and
-with `--period`, only for those periods. Buses that leave a few seconds off their timetable may save
-much less, and may leave a cross street less than "If on time", but never less than "At worst".
-A light beyond the route's end may take a saving back.
+**The figures, savings and plan hold only for the departures, travel times, delays and lights in the
+file,** and with `--period`, only for those periods. Departures and travel times are taken as exact.
+Buses that are a few seconds off either may save much less, and may leave a cross street less than
+"If on time", but never less than "At worst". So leave `every` out unless the buses keep to the
+second. A light beyond the route's end may take a saving back.
 
 The proofs also assume that buses never meet, and the rest of what's under "Decisions" in NOTES.md.
 Their model is in src/journeys.stet and src/signal.stet. They start from the corridor as it was
@@ -172,6 +190,7 @@ rule out a crash, or limit time or memory.
   printed in its own row and column, such as the 95th percentile beside "95% within". Forecast
   reports are compared with a slow model on generated corridors and timetables, and `plan`'s table
   of choices with examples.
+- That `plan` begins by naming just the candidates that can never hold their greens.
 - That the table of periods adds up the departures and riders, and works out each row's saving and
   rider time from the right means and riders.
 - That `arrivals` reduces a timetable's `ways` and `out_of` as far as they go, and changes no
@@ -182,7 +201,10 @@ rule out a crash, or limit time or memory.
 - Reading the JSON, including that a step that's left out is 1, accepting a valid corridor, and the
   messages and exit codes.
 - That an accepted corridor gets an answer and not a crash, even at the very end of the clock.
-- That a plan for every second of a day on the Caracas route takes under a minute.
+- That a plan for every second of a day takes under a minute, on the Caracas route and on one of 24
+  signals. slow/whole_day.py checks the 40 signals, and has to be run by hand.
+- That a timetable of 40 repeats of the lights costs little more than one repeat, and a log of
+  delays little more than its totals.
 
 ## What's checked as it runs
 - A signal plan that doesn't fit its cycle, or is already below its minimum green, is refused as

@@ -1,4 +1,6 @@
 # Reviews
+Both bugs below have since been fixed, and the owner has settled all seven questions. NOTES.md has
+the answers.
 
 ## 2027-01-08, at 17742fe
 I found no wrong figure and no crash, and one bug of speed.
