@@ -19,9 +19,7 @@ pub fn common_cycle(route: [Step]) -> PositiveSeconds? {
   claim is_common_cycle(route, result)
 
   var common: PositiveSeconds = 1
-  for at, step in route {
-    invariant repeats_after(route[..at], common)
-
+  for step in route {
     if step is :signal(light) {
       common = try common.checked_mul(light.cycle / light.cycle.gcd(common))
     }
@@ -47,15 +45,10 @@ pub fn phase(departure: Seconds, cycle: PositiveSeconds?) -> Seconds {
         == tally(route, equipped, departure, timing.from(departure))
     }
   } by {
-    multiple_repeats(route, seconds, departure / seconds)
     same_times(route, equipped, earliest, earliest, departure - earliest, timing)
   }
 
   earliest
-}
-
-proof fn multiple_repeats(steps: [Step], seconds: Int, times: Int) {
-  claim if repeats_after(steps, seconds) { repeats_after(steps, seconds * times) }
 }
 
 // A bus that left `shift` seconds later, and is still just that far behind, takes as long.

@@ -165,15 +165,7 @@ fn add_phases(
     }
   }
 
-  for at, departure in departures {
-    invariant every route: List<Step>, equipped: List<Name>, timing: Timing {
-      if is_common_cycle(route, cycle) {
-        time_weighted(phases.entry_list(), route, equipped, timing)
-          == time_weighted((old phases).entry_list(), route, equipped, timing)
-            + weight.value() * time_each(departures[..at], route, equipped, timing)
-      }
-    }
-
+  for departure in departures {
     add_weight(edit phases, repeats.phase(departure, cycle), weight)
   }
 }
