@@ -56,11 +56,21 @@ table Place | path: Str                | field: Str {
   signal    | `"route[3]": `           | `"max_extension": 0`
 }
 
+// The JSON library's "Did you mean" for this input, if it has one.
+fn suggestion(input: Str) -> Text {
+  _ = json.decode_strict<Corridor>(input) catch error {
+    (_, meant) = "{error}".cut_text(". Did you mean ")
+    return if meant is some(field) { ". Did you mean {field}" } else { "" }
+  }
+
+  ""
+}
+
 test "any unknown field is named, wherever it is, with the line of its name" (
   place: Place,
   ending: Text,
 ) {
-  // This is too far from every field's name to be taken for a misspelling.
+  // No real field begins like this.
   name = "what's this?{ending}"
   gap = each("", " \t", "\r\n\n ")
   value = each(`"new: \"mast\""`, `{"a": [1]}`, "null")
@@ -68,9 +78,11 @@ test "any unknown field is named, wherever it is, with the line of its name" (
     + example.replace(`"departure": 5`, "\"timetable\": [{period_json("A", 0, 0)}]")
   (before, some(after)) = source.cut_text(place.field) else panic("the example has the field")
 
-  _ = read("{before}{json.quote(name)}{gap}:{gap}{value}, {place.field}{after}") catch problem {
+  input = "{before}{json.quote(name)}{gap}:{gap}{value}, {place.field}{after}"
+  _ = read(input) catch problem {
     line = before.count("\n") + 1
-    expect problem.message() == "line {line}: {place.path}\"{name}\" isn't allowed here"
+    expect problem.message()
+      == "line {line}: {place.path}\"{name}\" isn't allowed here{suggestion(input)}"
     return
   }
 
@@ -78,6 +90,8 @@ test "any unknown field is named, wherever it is, with the line of its name" (
 }
 
 test "a field that's misspelled or repeated is named too" {
+  expect refusal(`"departure"`, `"what's this?Departure"`)
+    == `line 2: "what's this?Departure" isn't allowed here. Did you mean departure?`
   expect refusal(`"green": 30`, each(`"gren": 30`, `"gr\u0065n": 30`))
     == `line 7: "route[2]": "gren" isn't allowed here. Did you mean green?`
   expect refusal("candidates", "candidate")
