@@ -180,7 +180,7 @@ Buses that are a few seconds off either may save much less, and may leave a cros
 "If on time", but never less than "At worst". So leave `every` out unless the buses keep to the
 second. A light beyond the route's end may take a saving back.
 
-The proofs also assume that buses never meet, and the rest of what's under "Decisions" in NOTES.md.
+The proofs also assume that buses never meet, and what's under "Lights and stops" in NOTES.md.
 Their model is in src/journeys.stet and src/signal.stet. They start from the corridor as it was
 read, and stop at exact numbers and lists of names, before those are turned into text. They don't
 rule out a crash, or limit time or memory.
