@@ -7,7 +7,10 @@ test "the printed chances total exactly one at every point" (departure: Small, b
   expect_totals(model.corridor_of(departure, blocks))
 }
 
-test "they do for a timetable too" (services: Services, blocks: FewBlocks) {
+test "a timetable's printed chances total exactly one at every point" (
+  services: Services,
+  blocks: FewBlocks,
+) {
   expect_totals(model.timetabled(services, blocks))
 }
 

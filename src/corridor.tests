@@ -89,7 +89,7 @@ test "any unknown field is named, wherever it is, with the line of its name" (
   panic("the field was accepted")
 }
 
-test "a field that's misspelled or repeated is named too" {
+test "a field that's misspelled or repeated is named" {
   expect refusal(`"departure"`, `"what's this?Departure"`)
     == `line 2: "what's this?Departure" isn't allowed here. Did you mean departure?`
   expect refusal(`"green": 30`, each(`"gren": 30`, `"gr\u0065n": 30`))

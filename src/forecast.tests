@@ -4,7 +4,10 @@ test "a forecast agrees with following every journey" (departure: Small, blocks:
   expect_model(model.corridor_of(departure, blocks))
 }
 
-test "it agrees for a timetable too" (services: Services, blocks: FewBlocks) {
+test "a timetable's forecast agrees with following every journey" (
+  services: Services,
+  blocks: FewBlocks,
+) {
   expect_model(model.timetabled(services, blocks))
 }
 

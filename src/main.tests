@@ -589,7 +589,7 @@ test "a bus that needs 1 s crosses at once, and costs the cross street a step" w
   })
 }
 
-test "a bus that needs just one step costs the cross street no more" with scenarios {
+test "a bus that needs exactly one step costs the cross street just that step" with scenarios {
   input = one_stepped_light([(10, 1), (18, 1)])
   with_tool(() => {
     expect run_command("forecast - --equip A", input: input) == printed("""
@@ -611,7 +611,7 @@ test "a bus that needs just one step costs the cross street no more" with scenar
   })
 }
 
-test "a bus that needs a second more costs it two steps" with scenarios {
+test "a bus that needs a step and a second costs the cross street two steps" with scenarios {
   input = one_stepped_light([(10, 2), (19, 1), (35, 1)])
   with_tool(() => {
     expect run_command("forecast - --equip A", input: input) == printed("""
@@ -996,7 +996,7 @@ test "plan lists the candidates that can never hold, in the route's order" with 
   })
 }
 
-test "those lines come before a plan that saves no time, and in no other command" with scenarios {
+test "only plan names a candidate that can never hold, even if it saves no time" with scenarios {
   with_tool(() => {
     today = run_command("forecast -", input: four_lights).stdout
     expect run_command("plan - -n 1", input: four_lights.replace(`"C", "B", "A"`, `"C"`)).stdout

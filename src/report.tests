@@ -143,7 +143,7 @@ test "a signal's name can't add a line to a report, or control the terminal" {
   expect report.count("A\u{fffd}[2J\u{fffd}B") == 4
 }
 
-test "a period's name can't either" {
+test "a period's name can't add a line to a report, or control the terminal" {
   period = Period { name: "A\u{1b}[2J\nB", first: 0, last: 0, riders: 1 }
   report = summary(forecast.run(Corridor { timetable: [period], route: [] }, []))
   expect plain_lines(report).last_items(2)

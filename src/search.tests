@@ -39,7 +39,7 @@ test "the search agrees with trying every subset" (
   expect best_choices(corridor, budget + 1) == expected
 }
 
-test "it agrees whatever the order of the stops, roads and signals" (
+test "the search agrees with trying every subset, whatever the order of the route's steps" (
   departure: Small,
   blocks: Blocks,
   seed: u64,
@@ -50,7 +50,11 @@ test "it agrees whatever the order of the stops, roads and signals" (
   expect best_choices(corridor, blocks.size) == plain_best_choices(corridor, blocks.size)
 }
 
-test "it agrees for a timetable" (services: Services, blocks: FewBlocks, budget: Small) {
+test "the search agrees with trying every subset for a timetable" (
+  services: Services,
+  blocks: FewBlocks,
+  budget: Small,
+) {
   var corridor = model.timetabled(services, blocks)
   corridor.candidates = corridor.signal_names()
   expect best_choices(corridor, budget) == plain_best_choices(corridor, budget)

@@ -43,7 +43,7 @@ test "odds stay exact far beyond 64 bits" {
   expect spread.ways[3] == Integer.from_int(1)
 }
 
-test "means, chances and percentiles" {
+test "a mean, a chance and a percentile weigh each second by its ways" {
   spread = Spread.certain(0).after(stop([(30, 1), (10, 2), (20, 1)]), [])
   expect spread.mean(second => second).as_seconds() == "17.50 s"
   expect spread.chance(second => second > 10).as_percent() == "50.0%"
