@@ -1,6 +1,7 @@
-import ./corridor { Corridor, Delay, Stop }
+import ./corridor { Corridor }
 import ./forecast
 import ./model { Blocks, FewBlocks, Services, Small }
+import ./parts { light, stop }
 import ./timetable { Period }
 
 test "the printed chances total exactly one at every point" (departure: Small, blocks: Blocks) {
@@ -61,8 +62,7 @@ test "a timetable's chances are the model's, with the smallest out_of" (
 }
 
 test "only a timetable's ways are reduced, even if it has one departure" {
-  stop = Stop { name: "Marly", delays: [Delay { seconds: 4, odds: 6 }] }
-  single = Corridor { departure: 5, route: [:stop(stop)] }
+  single = Corridor { departure: 5, route: [stop([(4, 6)])] }
   period = Period { name: "Dawn", first: 5, last: 5, riders: 10 }
   timetabled = Corridor { timetable: [period], route: single.route }
   expect as_csv(forecast.run(single, [])).lines()[1] == "end,,9,1.000000000,6,6"
@@ -70,7 +70,7 @@ test "only a timetable's ways are reduced, even if it has one departure" {
 }
 
 test "a signal's name can't add a row or a column, or run in a spreadsheet" {
-  corridor = Corridor { departure: 5, route: [model.light("=A,\"B\"\n\u{1b}", 0, 30)] }
+  corridor = Corridor { departure: 5, route: [light("=A,\"B\"\n\u{1b}", 0, 30)] }
   expect as_csv(forecast.run(corridor, [])).lines()[1..] == [
     `"signal","'=A,""B""` + "\u{fffd}\u{fffd}" + `","5","1.000000000","1","1"`,
     "end,,5,1.000000000,1,1",

@@ -1,4 +1,5 @@
-import ./model { Blocks, FewBlocks, Services, Small, light, road }
+import ./model { Blocks, FewBlocks, Services, Small }
+import ./parts { light, road }
 
 test "a forecast agrees with following every journey" (departure: Small, blocks: Blocks) {
   expect_model(model.corridor_of(departure, blocks))

@@ -3,7 +3,8 @@ import json
 import random
 import server/scenarios { CommandResult, run_command }
 import ./corridor { Delay, Step, Stop }
-import ./model { Block, Blocks, FewBlocks, Services, Small, light }
+import ./model { Block, Blocks, FewBlocks, Services, Small }
+import ./parts { light }
 import ./signal { Seconds }
 import ./timetable { Period, Timetable }
 
@@ -155,12 +156,24 @@ test "plan uses all of its budget and no more, and only on candidates" with scen
   })
 }
 
-test "a plan is the same at the very end of the clock" (departure: Small, blocks: Blocks) {
-  var early = model.corridor_of(departure, blocks)
-  early.route.push(light("Last", 0, 30))
-  early.candidates = early.signal_names()
+// `plan` refuses a corridor with no candidates, and a drawn one may not even have a signal. So this
+// ends its route with a candidate.
+fn with_last_candidate(take drawn: Corridor) -> Corridor {
+  drawn.route.push(light("Last", 0, 30))
+  drawn.candidates.push("Last")
+  drawn
+}
 
-  // This is the latest start that isn't refused.
+// Every signal is a candidate, and there's at least one.
+fn with_all_candidates(drawn: Corridor) -> Corridor {
+  extended = with_last_candidate(drawn)
+  Corridor { ..extended, candidates: extended.signal_names() }
+}
+
+test "a plan is the same at the very end of the clock" (departure: Small, blocks: Blocks) {
+  early = with_all_candidates(model.corridor_of(departure, blocks))
+
+  // This is the latest start that isn't refused. The 30 s are the red at Last.
   longest = 30 + blocks.sum(block => {
     max(if block.odds[0] > 0 { block.delays[0] } else { 0 }, block.delays[1])
       + block.travel
@@ -195,9 +208,7 @@ test "a delay with odds of 0 changes no answer, however long it is" (
   blocks: Blocks,
   seconds: Seconds,
 ) {
-  var plain = model.corridor_of(departure, blocks)
-  plain.route.push(light("Last", 0, 30))
-  plain.candidates = plain.signal_names()
+  plain = with_all_candidates(model.corridor_of(departure, blocks))
 
   var padded = copy plain
   for edit step in padded.route {
@@ -528,14 +539,10 @@ test "moving a period by whole cycles changes no plan, since no wait to leave is
   services: Services,
   blocks: FewBlocks,
 ) {
-  var early = model.timetabled(services, blocks)
-  early.route.push(light("Last", 0, 30))
-  early.candidates = early.signal_names()
+  early = with_all_candidates(model.timetabled(services, blocks))
 
   var common_cycle = 1
-  for step in early.route {
-    if step is :signal(signal) { common_cycle *= signal.cycle }
-  }
+  for signal in model.signals(early) { common_cycle *= signal.cycle }
 
   var periods = early.periods()
   shift = (Int.max_value() - 1000) / common_cycle * common_cycle
@@ -1013,14 +1020,12 @@ test "plan begins by naming just the candidates that hold for no bus in any seco
   departure: Small,
   blocks: Blocks,
 ) {
-  var road = model.corridor_of(departure, blocks)
-  road.route.push(light("Last", 0, 30))
-  road.candidates.push("Last")
+  var road = with_last_candidate(model.corridor_of(departure, blocks))
   road.candidates.reverse()
 
   var expected = List<Text>()
   for at, block in blocks {
-    :signal(signal) = road.route[3 * at + 2] else panic("a block ends with its signal")
+    signal = model.signals(road)[at]
     if not block.is_chosen or model.worst_cross_green(signal) < signal.cross_green { continue }
     spare = min(block.max_extension, block.cross_spare)
     step = signal.extension_step

@@ -57,6 +57,11 @@ pub fn corridor_of(departure: Small, blocks: [Block]) -> Corridor {
   Corridor { departure, route, candidates }
 }
 
+// A corridor's signals, in order. A drawn corridor has one for each of its blocks.
+pub fn signals(corridor: Corridor) -> List<Signal> {
+  corridor.route.filter_map(step => if step is :signal(signal) { signal } else { none })
+}
+
 // A period of a timetable. Those of one list often overlap, and come in any order.
 pub data Service { first: Small, length: Small, interval: Small, riders: Small }
 
@@ -175,19 +180,3 @@ pub fn percentile(all: [Journey], percent: Int) -> Int {
 
   second
 }
-
-// A signal that's green for the first `green` seconds from `offset` in each minute, and can hold
-// its green for 10 more.
-pub fn light(name: Name, offset: Int, green: Int) -> Step {
-  :signal(Signal {
-    name,
-    cycle: 60,
-    offset,
-    green,
-    cross_green: 55 - green,
-    cross_min_green: 5,
-    max_extension: 10,
-  })
-}
-
-pub fn road(seconds: Int) -> Step { :travel(Travel { seconds }) }

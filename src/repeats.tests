@@ -1,9 +1,9 @@
-import ./model { light, road }
+import ./parts { minute_signal, road }
 import ./signal { Signal }
 
 // A route with a light for each of these cycles.
 fn lights(cycles: [PositiveSeconds]) -> List<Step> {
-  :signal(signal) = light("A", 0, 30) else panic("it's a signal")
+  signal = minute_signal("A", 0, 30)
   cycles.flat_map(cycle => [road(7), :signal(Signal { ..signal, cycle })])
 }
 

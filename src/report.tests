@@ -1,6 +1,7 @@
-import ./corridor { Delay, Step, Stop }
-import ./model { Block, Blocks, FewBlocks, Journey, Services, Small, light }
-import ./signal { Signal }
+import ./corridor { Step }
+import ./model { Block, Blocks, FewBlocks, Journey, Services, Small }
+import ./parts { light, minute_signal, stop }
+import ./signal { Seconds, Signal }
 
 // The lines of a report, with one space between their words.
 fn plain_lines(report: Str) -> List<Text> {
@@ -34,8 +35,7 @@ fn extension_rows(corridor: Corridor, blocks: Blocks, all: [Journey]) -> List<Te
     usual = block.cross_min_green + block.cross_spare
     held = model.chance(all, bus => bus.visits[at].cross_green < usual).as_percent()
     on_time = all.map(bus => bus.visits[at].cross_green).min() else panic("there's a journey")
-    :signal(signal) = corridor.route[3 * at + 2] else panic("a block ends with its signal")
-    worst = model.worst_cross_green(signal)
+    worst = model.worst_cross_green(model.signals(corridor)[at])
     rows.push("S{at} {held} {usual} s {on_time} s {worst} s {block.cross_min_green} s")
   }
 
@@ -119,7 +119,7 @@ test "At worst is the least that a bus in any second leaves, whenever the file's
   block: Block,
 ) {
   corridor = model.corridor_of(departure, [block])
-  :signal(signal) = corridor.route[2] else panic("a block ends with its signal")
+  signal = model.signals(corridor)[0]
   lines = plain_lines(comparison(forecast.run(corridor, []), forecast.run(corridor, ["S0"])))
   expect lines[lines.size - 2].ends_with(" At worst Minimum")
   expect lines[lines.size - 1].ends_with(
@@ -129,8 +129,8 @@ test "At worst is the least that a bus in any second leaves, whenever the file's
 
 test "each row of journey times is for just the share that it names" {
   // The journey takes from 1 to 200 s, all as likely, so each percent moves a row by 2 s.
-  delays = List.filled_by(200, index => Delay { seconds: index + 1, odds: 1 })
-  corridor = Corridor { departure: 1000, route: [:stop(Stop { name: "Marly", delays })] }
+  delays = List.filled_by(200, index => (Seconds(index + 1), 1))
+  corridor = Corridor { departure: 1000, route: [stop(delays)] }
   expect plain_lines(summary(forecast.run(corridor, []))).last_items(5)
     == ["Mean 100.50 s", "Fastest 1 s", "Median 100 s", "95% within 190 s", "Slowest 200 s"]
 }
@@ -152,8 +152,7 @@ test "a period's name can't add a line to a report, or control the terminal" {
 
 test "a warning shows a signal's name as the tables do" {
   name: Name = " A\u{1b}[2J\nB\u{200e}\u{202e}"
-  :signal(signal) = light(name, 0, 30) else panic("it's a signal")
-  route: List<Step> = [:signal(Signal { ..signal, extension_step: 11 })]
+  route: List<Step> = [:signal(Signal { ..minute_signal(name, 0, 30), extension_step: 11 })]
   corridor = Corridor { departure: 0, route, candidates: [name] }
 
   shown = " A\u{fffd}[2J\u{fffd}B\u{fffd}"

@@ -1,8 +1,5 @@
-import ./model { light, road }
-
-fn listing(spread: Spread) -> Text {
-  spread.seconds().map(second => "{second}:{spread.ways[second]}/{spread.out_of}").join(" ")
-}
+import ./parts { light, road }
+import ./spread { listing }
 
 test "a departure in two periods counts in both" {
   periods = [

@@ -1,5 +1,6 @@
 import random
-import ./model { Blocks, FewBlocks, Services, Small, light, road }
+import ./model { Blocks, FewBlocks, Services, Small }
+import ./parts { light, road }
 
 // Every subset, with those that have an earlier name ahead of those that don't.
 fn subsets(names: [Name]) -> List<List<Name>> {

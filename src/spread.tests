@@ -1,17 +1,14 @@
-import ./corridor { Stop, Travel }
+import ./parts { road, stop }
 import ./signal { Signal }
 
-fn stop(delays: [(Seconds, Int)]) -> Step {
-  :stop(Stop { name: "Marly", delays: delays.map(((seconds, odds)) => Delay { seconds, odds }) })
-}
-
-fn listing(spread: Spread) -> Text {
+// Each second and its chance, earliest first, as in "4:1/4 9:3/4".
+pub fn listing(spread: Spread) -> Text {
   spread.seconds().map(second => "{second}:{spread.ways[second]}/{spread.out_of}").join(" ")
 }
 
 test "the delays of two stops add up" {
   marly = stop([(10, 3), (20, 1)])
-  spread = Spread.certain(0).after(marly, []).after(:travel(Travel { seconds: 5 }), [])
+  spread = Spread.certain(0).after(marly, []).after(road(5), [])
   expect listing(spread.after(marly, [])) == "25:9/16 35:6/16 45:1/16"
 }
 
