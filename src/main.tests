@@ -1,29 +1,17 @@
 // These tests run the real main on a simulated machine.
 import json
 import random
-import server/scenarios { CommandResult, run_command }
+import server/scenarios { run_command }
+import ./commands/corridors {
+  caracas, caracas_day_json, caracas_json, night, one_light, peak, peak_and_night, signal_a,
+  stepped_a, two_lights, two_lights_json, with_timetable,
+}
+import ./commands/tool { printed, refused, run_on, with_tool }
 import ./corridor { Delay, Step, Stop }
 import ./model { Block, Blocks, FewBlocks, Services, Small }
-import ./parts { light }
-import ./signal { Seconds }
-import ./timetable { Period, Timetable }
-
-// The bus reaches A at second 25 (1 in 4) or 32 (3 in 4), and A is green until 30. B is 20 s on,
-// and is green from 25 to 50 and from 85. So A's extension only brings the bus to a red light at B,
-// unless B is held too.
-const corridor_json: [u8] = embed "../examples/two-lights.json"
-const caracas_json: [u8] = embed "../examples/caracas.json"
-const caracas_day_json: [u8] = embed "../examples/caracas-day.json"
-
-fn with_tool(scene: fn()) {
-  scenarios.run(main, autostart: false, files: [("in.json", corridor_json)], scene)
-}
-
-fn printed(text: Str) -> CommandResult { CommandResult { stdout: "{text}\n" } }
-
-fn refused(exit_code: u8, message: Str) -> CommandResult {
-  CommandResult { exit_code, stderr: "green-lights: {message}\n" }
-}
+import ./parts { light, road, stop }
+import ./signal { Seconds, Signal }
+import ./timetable { Period }
 
 test "forecast shows today's journey, from a file or standard input" with scenarios {
   expected = printed("""
@@ -41,7 +29,7 @@ test "forecast shows today's journey, from a file or standard input" with scenar
 
   with_tool(() => {
     expect run_command("forecast in.json") == expected
-    expect run_command("forecast -", input: corridor_json) == expected
+    expect run_command("forecast -", input: two_lights_json) == expected
   })
 }
 
@@ -138,20 +126,20 @@ test "plan uses all of its budget and no more, and only on candidates" with scen
     light("C", 10, 30),
     light("D", 0, 40),
   ]
-  input = json.encode(Corridor { departure: 40, route, candidates: ["C", "B", "A"] })
+  input = Corridor { departure: 40, route, candidates: ["C", "B", "A"] }
   with_tool(() => {
-    expect run_command("plan - -n 4", input: input).stdout.lines()[..5] == [
+    expect run_on(input, "plan - -n 4").stdout.lines()[..5] == [
       "Best choice of up to 4 junctions  Junctions  Mean saving",
       "A                                         1      10.00 s",
       "A + B                                     2      20.00 s",
       "A + B + C                                 3      30.00 s",
       "Equipping more of the candidates, up to 4, saves nothing further.",
     ]
-    expect run_command("plan - -n 2", input: input).stdout.lines()[4]
+    expect run_on(input, "plan - -n 2").stdout.lines()[4]
       == "Equipping A + B saves 20.00 s on the mean journey."
 
     // A forecast isn't limited to the candidates.
-    expect run_command("forecast - -e A -e B -e C -e D", input: input).stdout.lines()[0]
+    expect run_on(input, "forecast - -e A -e B -e C -e D").stdout.lines()[0]
       == "Equipping A + B + C + D saves 50.00 s on the mean journey."
   })
 }
@@ -297,45 +285,16 @@ test "a budget is refused just when it's below 1, and says so" (budget: Int) wit
   })
 }
 
-// With no delays, a Peak bus passes A and just misses B's green, and the Night bus just misses A's.
-const peak_and_night = """
-  \{
-    "timetable": [
-      \{"name": "Peak", "first": 12, "last": 200, "every": 60, "riders": 900},
-      \{"name": "Night", "first": 622, "last": 622, "riders": 100}
-    ],
-    "candidates": ["A", "B"],
-    "route": [
-      \{"type": "travel", "seconds": 10},
-      \{"type": "signal", "name": "A", "cycle": 60, "offset": 0, "green": 30,
-        "cross_green": 24, "cross_min_green": 18, "max_extension": 10},
-      \{"type": "travel", "seconds": 20},
-      \{"type": "signal", "name": "B", "cycle": 60, "offset": 10, "green": 30,
-        "cross_green": 24, "cross_min_green": 18, "max_extension": 10}
-    ]
-  }
-  """
-
-// The JSON of a corridor, with these periods in place of its departure.
-fn with_timetable(source: [u8], periods: Timetable) -> Text {
-  json.encode(Corridor { ..corridor.read(source), departure: none, timetable: periods })
-}
-
 test "forecast times a bus that may leave in any second from its own departure" with scenarios {
-  input = """
-    \{
-      "timetable": [\{"name": "Any second", "first": 0, "last": 59, "riders": 600}],
-      "candidates": ["A"],
-      "route": [
-        \{"type": "travel", "seconds": 10},
-        \{"type": "signal", "name": "A", "cycle": 60, "offset": 0, "green": 30,
-          "cross_green": 24, "cross_min_green": 18, "max_extension": 10}
-      ]
-    }
-    """
+  any_second = Period { name: "Any second", first: 0, last: 59, riders: 600 }
+  input = Corridor {
+    timetable: [any_second],
+    candidates: ["A"],
+    route: [road(10), :signal(signal_a)],
+  }
 
   with_tool(() => {
-    expect run_command("forecast -", input: input) == printed("""
+    expect run_on(input, "forecast -") == printed("""
       Signal  Stop chance  Mean wait
       A             50.0%     7.75 s
 
@@ -355,7 +314,7 @@ test "forecast times a bus that may leave in any second from its own departure" 
 
 test "plan makes one choice for all the periods, by their riders" with scenarios {
   with_tool(() => {
-    expect run_command("plan - -n 1", input: peak_and_night) == printed("""
+    expect run_on(peak_and_night(), "plan - -n 1") == printed("""
       Best choice of up to 1 junction  Junctions  Mean saving
       B                                        1      25.20 s
 
@@ -381,8 +340,8 @@ test "plan makes one choice for all the periods, by their riders" with scenarios
       Overall           5    1000  58.00 s   32.80 s  25.20 s            7.00 h
       """)
 
-    busy_night = peak_and_night.replace(`"riders": 100`, `"riders": 9000`)
-    expect run_command("plan - -n 1", input: busy_night).stdout.lines()[3]
+    busy_night = with_timetable(peak_and_night(), [peak, Period { ..night, riders: 9000 }])
+    expect run_on(busy_night, "plan - -n 1").stdout.lines()[3]
       == "Equipping A saves 9.09 s on the mean journey."
   })
 }
@@ -390,7 +349,7 @@ test "plan makes one choice for all the periods, by their riders" with scenarios
 test "an hour of starts on the Caracas route needs other junctions than one start" with scenarios {
   hour = Period { name: "Morning peak", first: 25200, last: 28799, riders: 12000 }
   with_tool(() => {
-    expect run_command("plan - -n 2", input: with_timetable(caracas_json, [hour])) == printed("""
+    expect run_on(with_timetable(caracas(), [hour]), "plan - -n 2") == printed("""
       Best choice of up to 2 junctions  Junctions  Mean saving
       Calle 45                                  1       2.89 s
       Calle 45 + Calle 63                       2       6.34 s
@@ -424,9 +383,9 @@ test "an hour of starts on the Caracas route needs other junctions than one star
 }
 
 test "a plan that saves a timetable nothing shows only today's periods" with scenarios {
-  input = with_timetable(corridor_json, [Period { name: "Dawn", first: 0, last: 0, riders: 8 }])
+  input = with_timetable(two_lights(), [Period { name: "Dawn", first: 0, last: 0, riders: 8 }])
   with_tool(() => {
-    expect run_command("plan - -n 1", input: input).stdout
+    expect run_on(input, "plan - -n 1").stdout
       == run_command("plan in.json -n 1").stdout
         + "\nPeriod   Departures  Riders    Today\n"
         + "Dawn              1       8  75.00 s\n"
@@ -435,13 +394,13 @@ test "a plan that saves a timetable nothing shows only today's periods" with sce
 }
 
 test "arrivals counts a departure in each period that has it" with scenarios {
-  input = with_timetable(corridor_json, [
+  input = with_timetable(two_lights(), [
     Period { name: "Local", first: 0, last: 7, interval: 7, riders: 40 },
     Period { name: "Express", first: 7, last: 7, riders: 20 },
   ])
 
   with_tool(() => {
-    expect run_command("arrivals - --equip A", input: input) == printed("""
+    expect run_on(input, "arrivals - --equip A") == printed("""
       point,name,second,chance,ways,out_of
       signal,A,25,0.083333333,1,12
       signal,A,32,0.416666667,5,12
@@ -456,7 +415,7 @@ test "arrivals counts a departure in each period that has it" with scenarios {
 }
 
 test "a mistake in a timetable has exit code 1" with scenarios {
-  both = peak_and_night.replace(`"timetable"`, `"departure": 0, "timetable"`)
+  both = json.encode(peak_and_night()).replace(`"timetable"`, `"departure": 0, "timetable"`)
   forever = `{"name": "Forever", "first": 0, "last": 9223372036854775807, "riders": 1}`
   with_tool(() => {
     expect run_command("forecast -", input: both)
@@ -468,7 +427,7 @@ test "a mistake in a timetable has exit code 1" with scenarios {
 
 test "plan can answer for one part of the day" with scenarios {
   with_tool(() => {
-    expect run_command("plan - -n 2 --period Night", input: peak_and_night) == printed("""
+    expect run_on(peak_and_night(), "plan - -n 2 --period Night") == printed("""
       Best choice of up to 2 junctions  Junctions  Mean saving
       A                                         1      10.00 s
       Equipping more of the candidates, up to 2, saves nothing further.
@@ -500,12 +459,12 @@ test "each command answers as if the file had only the chosen periods" with scen
   dawn = Period { name: "Dawn", first: 0, last: 9, riders: 3 }
   noon = Period { name: "Noon", first: 5, last: 50, interval: 7, riders: 50 }
   dusk = Period { name: "Dusk", first: 70, last: 72, riders: 8 }
-  whole = with_timetable(corridor_json, [dawn, noon, dusk])
+  whole = with_timetable(two_lights(), [dawn, noon, dusk])
   command = each("plan - -n 2", "forecast -", "forecast - -e B", "arrivals - -e A")
   with_tool(() => {
-    expected = run_command(command, input: with_timetable(corridor_json, [dawn, dusk]))
+    expected = run_on(with_timetable(two_lights(), [dawn, dusk]), command)
     expect expected.exit_code == 0
-    expect run_command("{command} --period Dusk --period Dawn", input: whole) == expected
+    expect run_on(whole, "{command} --period Dusk --period Dawn") == expected
   })
 }
 
@@ -513,24 +472,25 @@ test "a period has to be in the timetable, and be listed once" with scenarios {
   command = each("plan - -n 1", "forecast -", "arrivals -")
   with_tool(() => {
     for name in ["Sunday", "night", "Night ", "Overall", ""] {
-      expect run_command("{command} --period Peak --period '{name}'", input: peak_and_night)
+      expect run_on(peak_and_night(), "{command} --period Peak --period '{name}'")
         == refused(1, "the timetable has no period named \"{name}\"")
     }
 
-    expect run_command("{command} --period Night --period Night", input: peak_and_night)
+    expect run_on(peak_and_night(), "{command} --period Night --period Night")
       == refused(1, `"Night" is listed twice`)
-    expect run_command("{command} --period Departure", input: corridor_json)
+    expect run_command("{command} --period Departure", input: two_lights_json)
       == refused(1, `the corridor has no timetable, so it has no period named "Departure"`)
   })
 }
 
 test "a mistake in a period that isn't chosen still gets the file refused" with scenarios {
-  endless = peak_and_night.replace(`"last": 622`, `"last": 100620`)
-  late = peak_and_night.replace("622", "9223372036854775807")
+  endless = with_timetable(peak_and_night(), [peak, Period { ..night, last: 100620 }])
+  end = Int.max_value()
+  late = with_timetable(peak_and_night(), [peak, Period { ..night, first: end, last: end }])
   with_tool(() => {
-    expect run_command("forecast - --period Peak", input: endless)
+    expect run_on(endless, "forecast - --period Peak")
       == refused(1, "the timetable has more than 100,000 departures")
-    expect run_command("forecast - --period Peak", input: late)
+    expect run_on(late, "forecast - --period Peak")
       == refused(1, "the journey could end after second 9223372036854775807")
   })
 }
@@ -556,28 +516,10 @@ test "moving a period by whole cycles changes no plan, since no wait to leave is
   expect plan_report(late, 3) == plan_report(early, 3)
 }
 
-// The JSON of a bus that reaches A 15 s after one of these (seconds, odds) delays. A is green until
-// 30, and holds its green 4 s at a time.
-fn one_stepped_light(delays: [(Seconds, Int)], max_extension: Seconds = 12) -> Text {
-  listed = delays.map(((seconds, odds)) => "\{\"seconds\": {seconds}, \"odds\": {odds}}")
-  """
-    \{
-      "departure": 0,
-      "candidates": ["A"],
-      "route": [
-        \{"type": "stop", "name": "Portal", "delays": [{listed.join(", ")}]},
-        \{"type": "travel", "seconds": 15},
-        \{"type": "signal", "name": "A", "cycle": 60, "offset": 0, "green": 30, "cross_green": 26,
-          "cross_min_green": 10, "max_extension": {max_extension}, "extension_step": 4}
-      ]
-    }
-    """
-}
-
 test "a bus that needs 1 s crosses at once, and costs the cross street a step" with scenarios {
-  input = one_stepped_light([(14, 1), (15, 3)])
+  input = one_light([(14, 1), (15, 3)])
   with_tool(() => {
-    expect run_command("forecast - --equip A", input: input) == printed("""
+    expect run_on(input, "forecast - --equip A") == printed("""
       Equipping A saves 22.50 s on the mean journey.
 
       Signal  Stop chance  Equipped  Mean wait  Equipped
@@ -597,9 +539,9 @@ test "a bus that needs 1 s crosses at once, and costs the cross street a step" w
 }
 
 test "a bus that needs exactly one step costs the cross street just that step" with scenarios {
-  input = one_stepped_light([(10, 1), (18, 1)])
+  input = one_light([(10, 1), (18, 1)])
   with_tool(() => {
-    expect run_command("forecast - --equip A", input: input) == printed("""
+    expect run_on(input, "forecast - --equip A") == printed("""
       Equipping A saves 13.50 s on the mean journey.
 
       Signal  Stop chance  Equipped  Mean wait  Equipped
@@ -619,9 +561,9 @@ test "a bus that needs exactly one step costs the cross street just that step" w
 }
 
 test "a bus that needs a step and a second costs the cross street two steps" with scenarios {
-  input = one_stepped_light([(10, 2), (19, 1), (35, 1)])
+  input = one_light([(10, 2), (19, 1), (35, 1)])
   with_tool(() => {
-    expect run_command("forecast - --equip A", input: input) == printed("""
+    expect run_on(input, "forecast - --equip A") == printed("""
       Equipping A saves 6.50 s on the mean journey.
 
       Signal  Stop chance  Equipped  Mean wait  Equipped
@@ -642,51 +584,50 @@ test "a bus that needs a step and a second costs the cross street two steps" wit
 
 test "no command counts on a hold whose last step doesn't fit" with scenarios {
   // The bus needs 9 s, which is within the team's limit, but three steps aren't.
-  input = one_stepped_light([(23, 1)], max_extension: 10)
+  input = one_light([(23, 1)], Signal { ..stepped_a, max_extension: 10 })
   with_tool(() => {
-    expect run_command("plan - -n 1", input: input).stdout.lines()[0]
+    expect run_on(input, "plan - -n 1").stdout.lines()[0]
       == "Equipping up to 1 junction from the candidates saves no time."
-    expect run_command("forecast - -e A", input: input).stdout.lines().last()
+    expect run_on(input, "forecast - -e A").stdout.lines().last()
       == "A             0.0%         26 s        26 s      18 s     10 s"
-    expect run_command("arrivals - -e A", input: input).stdout.lines().last()
-      == "end,,60,1.000000000,1,1"
+    expect run_on(input, "arrivals - -e A").stdout.lines().last() == "end,,60,1.000000000,1,1"
   })
 }
 
+fn with_step_at_a(step: Str) -> List<u8> {
+  two_lights_json.replace(`"name": "A"`, "\"name\": \"A\", \"extension_step\": {step}")
+}
+
 test "a mistake in a step has exit code 1" with scenarios {
-  input = one_stepped_light([(10, 1)])
   field = `line 8: "route[2].extension_step"`
   with_tool(() => {
-    expect run_command("forecast -", input: input.replace(`step": 4`, `step": 0`))
+    expect run_command("forecast -", input: with_step_at_a("0"))
       == refused(1, "{field}: must be at least 1")
-    expect run_command("plan - -n 1", input: input.replace(`step": 4`, `step": 2.5`))
+    expect run_command("plan - -n 1", input: with_step_at_a("2.5"))
       == refused(1, "{field}: must be a whole number")
   })
 }
 
-// The JSON of the two lights, with these steps. The bus's longer delay is `delay` seconds.
-fn two_stepped_lights(delay: Seconds, step_at_a: Int, step_at_b: Int) -> Text {
-  """
-    \{
-      "departure": 0,
-      "candidates": ["A", "B"],
-      "route": [
-        \{"type": "stop", "name": "Portal",
-          "delays": [\{"seconds": 10, "odds": 1}, \{"seconds": {delay}, "odds": 3}]},
-        \{"type": "travel", "seconds": 15},
-        \{"type": "signal", "name": "A", "cycle": 60, "offset": 0, "green": 30, "cross_green": 26,
-          "cross_min_green": 10, "max_extension": 12, "extension_step": {step_at_a}},
-        \{"type": "travel", "seconds": 20},
-        \{"type": "signal", "name": "B", "cycle": 60, "offset": 25, "green": 25, "cross_green": 31,
-          "cross_min_green": 11, "max_extension": 15, "extension_step": {step_at_b}}
-      ]
-    }
-    """
+// The two lights, with more to spare and these steps. The bus's longer delay is `delay` seconds.
+fn two_stepped_lights(delay: Seconds, step_at_a: Int, step_at_b: Int) -> Corridor {
+  b = Signal {
+    name: "B",
+    cycle: 60,
+    offset: 25,
+    green: 25,
+    cross_green: 31,
+    cross_min_green: 11,
+    max_extension: 15,
+    extension_step: step_at_b,
+  }
+
+  to_a = one_light([(10, 1), (delay, 3)], Signal { ..stepped_a, extension_step: step_at_a })
+  Corridor { ..to_a, candidates: ["A", "B"], route: to_a.route + [road(20), :signal(b)] }
 }
 
 test "a step of 1, or one at a signal that isn't equipped, changes nothing" with scenarios {
   with_tool(() => {
-    expect run_command("forecast - --equip A", input: two_stepped_lights(17, 1, 5)) == printed("""
+    expect run_on(two_stepped_lights(17, 1, 5), "forecast - --equip A") == printed("""
       Equipping A saves 0.00 s on the mean journey.
 
       Signal  Stop chance  Equipped  Mean wait  Equipped
@@ -713,7 +654,7 @@ test "each signal holds a timetable's buses in its own steps" with scenarios {
   ])
 
   with_tool(() => {
-    expect run_command("plan - -n 2", input: input) == printed("""
+    expect run_on(input, "plan - -n 2") == printed("""
       Best choice of up to 2 junctions  Junctions  Mean saving
       A + B                                     2      24.41 s
 
@@ -739,7 +680,7 @@ test "each signal holds a timetable's buses in its own steps" with scenarios {
       Night             1      40  75.00 s   49.50 s  25.50 s            0.28 h
       Overall           5    1240  73.91 s   49.50 s  24.41 s            8.41 h
       """)
-    expect run_command("arrivals - -e A -e B --period Night", input: input) == printed("""
+    expect run_on(input, "arrivals - -e A -e B --period Night") == printed("""
       point,name,second,chance,ways,out_of
       signal,A,625,0.250000000,1,4
       signal,A,631,0.750000000,3,4
@@ -753,10 +694,10 @@ test "each signal holds a timetable's buses in its own steps" with scenarios {
 
 test "At worst covers a bus that's off its timetable" with scenarios {
   // None of these buses needs a hold at Calle 45, but one that left 10 s early would need 15 s.
-  peak = Period { name: "Peak", first: 25200, last: 28799, interval: 180, riders: 9000 }
-  input = with_timetable(caracas_json, [peak])
+  hour = Period { name: "Peak", first: 25200, last: 28799, interval: 180, riders: 9000 }
+  input = with_timetable(caracas(), [hour])
   with_tool(() => {
-    expect run_command("forecast - -e 'Calle 45' -e 'Calle 63'", input: input) == printed("""
+    expect run_on(input, "forecast - -e 'Calle 45' -e 'Calle 63'") == printed("""
       Equipping Calle 45 + Calle 63 saves 3.83 s on the mean journey.
 
       Signal    Stop chance  Equipped  Mean wait  Equipped
@@ -787,27 +728,13 @@ test "At worst covers a bus that's off its timetable" with scenarios {
 
 test "At worst is the longest hold in whole steps, which may be none" with scenarios {
   // A can spare 10 s, B 7 s and C 12 s.
-  input = """
-    \{
-      "departure": 0,
-      "route": [
-        \{"type": "stop", "name": "Portal",
-          "delays": [\{"seconds": 10, "odds": 1}, \{"seconds": 16, "odds": 3}]},
-        \{"type": "travel", "seconds": 15},
-        \{"type": "signal", "name": "A", "cycle": 60, "offset": 0, "green": 30, "cross_green": 26,
-          "cross_min_green": 10, "max_extension": 10, "extension_step": 4},
-        \{"type": "travel", "seconds": 20},
-        \{"type": "signal", "name": "B", "cycle": 60, "offset": 40, "green": 30, "cross_green": 26,
-          "cross_min_green": 19, "max_extension": 12, "extension_step": 3},
-        \{"type": "travel", "seconds": 5},
-        \{"type": "signal", "name": "C", "cycle": 60, "offset": 40, "green": 30, "cross_green": 26,
-          "cross_min_green": 10, "max_extension": 12, "extension_step": 13}
-      ]
-    }
-    """
-
+  a = Signal { ..stepped_a, max_extension: 10 }
+  b = Signal { ..stepped_a, name: "B", offset: 40, cross_min_green: 19, extension_step: 3 }
+  c = Signal { ..stepped_a, name: "C", offset: 40, extension_step: 13 }
+  route = one_light([(10, 1), (16, 3)], a).route + [road(20), :signal(b), road(5), :signal(c)]
+  input = Corridor { departure: 0, route }
   with_tool(() => {
-    expect run_command("forecast - -e A -e B -e C", input: input) == printed("""
+    expect run_on(input, "forecast - -e A -e B -e C") == printed("""
       Equipping A + B + C saves 36.75 s on the mean journey.
 
       Signal  Stop chance  Equipped  Mean wait  Equipped
@@ -839,8 +766,8 @@ test "a stop's delays may be listed one bus to a row" with scenarios {
     [227, 436, 384, 207, 169, 77],
   ]
 
-  var road = corridor.read(caracas_json), rng = random.new(1)
-  for edit step in road.route {
+  var logged = caracas(), rng = random.new(1)
+  for edit step in logged.route {
     if edit step is :stop(stop) {
       var log = List<Delay>()
       for at, count in counts.remove(0) { log.grow_by(count, Delay { ..stop.delays[at], odds: 1 }) }
@@ -849,10 +776,10 @@ test "a stop's delays may be listed one bus to a row" with scenarios {
     }
   }
 
-  peak = Period { name: "Peak", first: 25200, last: 32399, riders: 12000 }
-  input = json.encode(Corridor { ..road, departure: none, timetable: [peak] })
+  input =
+    with_timetable(logged, [Period { name: "Peak", first: 25200, last: 32399, riders: 12000 }])
   with_tool(() => {
-    expect run_command("forecast - -e 'Calle 45'", input: input) == printed("""
+    expect run_on(input, "forecast - -e 'Calle 45'") == printed("""
       Equipping Calle 45 saves 2.94 s on the mean journey.
 
       Signal    Stop chance  Equipped  Mean wait  Equipped
@@ -882,13 +809,12 @@ test "a stop's delays may be listed one bus to a row" with scenarios {
 
 test "a delay's rows may add up past 64 bits" with scenarios {
   most = Int.max_value()
-  input = one_stepped_light([(10, most), (16, most), (40, 0), (10, most)]).replace(
-    `"departure": 0`,
-    `"timetable": [{"name": "Peak", "first": 0, "last": 120, "every": 60, "riders": 300}]`,
-  )
+  input = with_timetable(one_light([(10, most), (16, most), (40, 0), (10, most)]), [
+    Period { name: "Peak", first: 0, last: 120, interval: 60, riders: 300 },
+  ])
 
   with_tool(() => {
-    expect run_command("arrivals -", input: input) == printed("""
+    expect run_on(input, "arrivals -") == printed("""
       point,name,second,chance,ways,out_of
       signal,A,25,0.222222222,2,9
       signal,A,31,0.111111111,1,9
@@ -949,32 +875,19 @@ test "plan says why it passes over a junction whose step is mistyped" with scena
 }
 
 // A has nothing to spare, B has just one step, and C less than one. D isn't a candidate.
-const four_lights = """
-  \{
-    "departure": 0,
-    "candidates": ["C", "B", "A"],
-    "route": [
-      \{"type": "stop", "name": "Portal",
-        "delays": [\{"seconds": 10, "odds": 1}, \{"seconds": 16, "odds": 3}]},
-      \{"type": "travel", "seconds": 15},
-      \{"type": "signal", "name": "A", "cycle": 60, "offset": 0, "green": 30, "cross_green": 26,
-        "cross_min_green": 26, "max_extension": 12},
-      \{"type": "travel", "seconds": 5},
-      \{"type": "signal", "name": "B", "cycle": 60, "offset": 0, "green": 30, "cross_green": 26,
-        "cross_min_green": 10, "max_extension": 12, "extension_step": 12},
-      \{"type": "travel", "seconds": 5},
-      \{"type": "signal", "name": "C", "cycle": 60, "offset": 0, "green": 30, "cross_green": 26,
-        "cross_min_green": 23, "max_extension": 12, "extension_step": 4},
-      \{"type": "travel", "seconds": 5},
-      \{"type": "signal", "name": "D", "cycle": 60, "offset": 0, "green": 30, "cross_green": 26,
-        "cross_min_green": 10, "max_extension": 0}
-    ]
-  }
-  """
+fn four_lights() -> Corridor {
+  a = Signal { ..stepped_a, cross_min_green: 26, extension_step: 1 }
+  b = Signal { ..stepped_a, name: "B", extension_step: 12 }
+  c = Signal { ..stepped_a, name: "C", cross_min_green: 23 }
+  d = Signal { ..stepped_a, name: "D", max_extension: 0, extension_step: 1 }
+  route = one_light([(10, 1), (16, 3)], a).route
+    + [road(5), :signal(b), road(5), :signal(c), road(5), :signal(d)]
+  Corridor { departure: 0, candidates: ["C", "B", "A"], route }
+}
 
 test "plan lists the candidates that can never hold, in the route's order" with scenarios {
   with_tool(() => {
-    expect run_command("plan - -n 2", input: four_lights) == printed("""
+    expect run_on(four_lights(), "plan - -n 2") == printed("""
       A can never hold its green: it can spare 0 s, and its step is 1 s.
       C can never hold its green: it can spare 3 s, and its step is 4 s.
 
@@ -1004,14 +917,14 @@ test "plan lists the candidates that can never hold, in the route's order" with 
 }
 
 test "only plan names a candidate that can never hold, even if it saves no time" with scenarios {
+  only_c = Corridor { ..four_lights(), candidates: ["C"] }
   with_tool(() => {
-    today = run_command("forecast -", input: four_lights).stdout
-    expect run_command("plan - -n 1", input: four_lights.replace(`"C", "B", "A"`, `"C"`)).stdout
+    today = run_on(four_lights(), "forecast -").stdout
+    expect run_on(only_c, "plan - -n 1").stdout
       == "C can never hold its green: it can spare 3 s, and its step is 4 s.\n\n"
         + "Equipping up to 1 junction from the candidates saves no time.\n\n{today}"
 
-    other =
-      run_command(each("forecast -", "forecast - -e A", "arrivals - -e C"), input: four_lights)
+    other = run_on(four_lights(), each("forecast -", "forecast - -e A", "arrivals - -e C"))
     expect other.exit_code == 0 and other.stderr == "" and not other.stdout.contains("never")
   })
 }
@@ -1041,9 +954,8 @@ test "plan begins by naming just the candidates that hold for no bus in any seco
 }
 
 test "an unknown field is named, and its line is given once" with scenarios {
-  input = `{"departure": 0, "route": [{"type": "travel", "seconds": 15}, `
-    + `{"type": "signal", "name": "A", "cycle": 60, "offset": 0, "green": 30, "cross_green": 26, `
-    + `"cross_min_green": 10, "max_extension": 12, "comment": "new mast"}]}`
+  input = json.encode(Corridor { departure: 0, route: [road(15), :signal(stepped_a)] })
+    .replace(`"max_extension":12`, `"max_extension":12, "comment": "new mast"`)
   with_tool(() => {
     expect run_command("forecast -", input: input)
       == refused(1, `line 1: "route[1]": "comment" isn't allowed here`)
