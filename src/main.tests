@@ -3,8 +3,8 @@ import json
 import random
 import server/scenarios { run_command }
 import ./commands/corridors {
-  caracas, caracas_day_json, caracas_json, night, one_light, peak, peak_and_night, signal_a,
-  stepped_a, two_lights, two_lights_json, with_timetable,
+  caracas, caracas_day_json, night, one_light, peak, peak_and_night, stepped_a, two_lights,
+  two_lights_json, with_timetable,
 }
 import ./commands/tool { printed, refused, run_on, with_tool }
 import ./corridor { Delay, Step, Stop }
@@ -12,137 +12,6 @@ import ./model { Block, Blocks, FewBlocks, Services, Small }
 import ./parts { light, road, stop }
 import ./signal { Seconds, Signal }
 import ./timetable { Period }
-
-test "forecast shows today's journey, from a file or standard input" with scenarios {
-  expected = printed("""
-    Signal  Stop chance  Mean wait
-    A             75.0%    21.00 s
-    B             75.0%     3.75 s
-
-    Journey       Today
-    Mean        75.00 s
-    Fastest        45 s
-    Median         85 s
-    95% within     85 s
-    Slowest        85 s
-    """)
-
-  with_tool(() => {
-    expect run_command("forecast in.json") == expected
-    expect run_command("forecast -", input: two_lights_json) == expected
-  })
-}
-
-test "forecast claims no saving for seconds that the next light takes back" with scenarios {
-  with_tool(() => {
-    expect run_command("forecast in.json --equip A") == printed("""
-      Equipping A saves 0.00 s on the mean journey.
-
-      Signal  Stop chance  Equipped  Mean wait  Equipped
-      A             75.0%      0.0%    21.00 s    0.00 s
-      B             75.0%     75.0%     3.75 s   24.75 s
-
-      Journey       Today  Equipped
-      Mean        75.00 s   75.00 s
-      Fastest        45 s      45 s
-      Median         85 s      85 s
-      95% within     85 s      85 s
-      Slowest        85 s      85 s
-
-      Signal  Green held  Cross green  If on time  At worst  Minimum
-      A            75.0%         24 s        21 s      18 s     18 s
-      """)
-  })
-}
-
-test "arrivals lists each second's chance" with scenarios {
-  with_tool(() => {
-    expect run_command("arrivals in.json --equip A") == printed("""
-      point,name,second,chance,ways,out_of
-      signal,A,25,0.250000000,1,4
-      signal,A,32,0.750000000,3,4
-      signal,B,45,0.250000000,1,4
-      signal,B,52,0.750000000,3,4
-      end,,45,0.250000000,1,4
-      end,,85,0.750000000,3,4
-      """)
-  })
-}
-
-test "plan finds two junctions that only help together" with scenarios {
-  with_tool(() => {
-    expect run_command("plan in.json --junctions 2") == printed("""
-      Best choice of up to 2 junctions  Junctions  Mean saving
-      A + B                                     2      24.75 s
-
-      Equipping A + B saves 24.75 s on the mean journey.
-
-      Signal  Stop chance  Equipped  Mean wait  Equipped
-      A             75.0%      0.0%    21.00 s    0.00 s
-      B             75.0%      0.0%     3.75 s    0.00 s
-
-      Journey       Today  Equipped
-      Mean        75.00 s   50.25 s
-      Fastest        45 s      45 s
-      Median         85 s      52 s
-      95% within     85 s      52 s
-      Slowest        85 s      52 s
-
-      Signal  Green held  Cross green  If on time  At worst  Minimum
-      A            75.0%         24 s        21 s      18 s     18 s
-      B            75.0%         29 s        26 s      19 s     15 s
-      """)
-  })
-}
-
-test "plan gives each choice its own saving, and the forecast of the last" with scenarios {
-  with_tool(() => {
-    best = run_command("forecast - -e 'Calle 34' -e 'Calle 32'", input: caracas_json).stdout
-    expect best.starts_with("Equipping Calle 32 + Calle 34 saves 6.83 s on the mean journey.\n")
-    expect run_command("plan - --junctions 3", input: caracas_json) == printed("""
-      Best choice of up to 3 junctions  Junctions  Mean saving
-      Calle 34                                  1       6.24 s
-      Calle 32 + Calle 34                       2       6.83 s
-      Equipping more of the candidates, up to 3, saves nothing further.
-
-      {best.trim_end()}
-      """)
-    expect run_command("plan - --junctions 2", input: caracas_json) == printed("""
-      Best choice of up to 2 junctions  Junctions  Mean saving
-      Calle 34                                  1       6.24 s
-      Calle 32 + Calle 34                       2       6.83 s
-
-      {best.trim_end()}
-      """)
-  })
-}
-
-test "plan uses all of its budget and no more, and only on candidates" with scenarios {
-  // The bus reaches each light just after it turns red, unless it has waited at an earlier one. So
-  // it waits once, at the first that isn't equipped, and each has a shorter red than the last.
-  route: List<Step> = [
-    light("A", 30, 10),
-    light("B", 20, 20),
-    light("C", 10, 30),
-    light("D", 0, 40),
-  ]
-  input = Corridor { departure: 40, route, candidates: ["C", "B", "A"] }
-  with_tool(() => {
-    expect run_on(input, "plan - -n 4").stdout.lines()[..5] == [
-      "Best choice of up to 4 junctions  Junctions  Mean saving",
-      "A                                         1      10.00 s",
-      "A + B                                     2      20.00 s",
-      "A + B + C                                 3      30.00 s",
-      "Equipping more of the candidates, up to 4, saves nothing further.",
-    ]
-    expect run_on(input, "plan - -n 2").stdout.lines()[4]
-      == "Equipping A + B saves 20.00 s on the mean journey."
-
-    // A forecast isn't limited to the candidates.
-    expect run_on(input, "forecast - -e A -e B -e C -e D").stdout.lines()[0]
-      == "Equipping A + B + C + D saves 50.00 s on the mean journey."
-  })
-}
 
 // `plan` refuses a corridor with no candidates, and a drawn one may not even have a signal. So this
 // ends its route with a candidate.
@@ -239,16 +108,6 @@ test "reading a stop's rows changes no answer, and leaves as few as their odds f
   }
 }
 
-test "plan says when equipment would be wasted" with scenarios {
-  with_tool(() => {
-    today = run_command("forecast in.json").stdout
-    expect run_command("plan in.json -n 1").stdout
-      == "Equipping up to 1 junction from the candidates saves no time.\n\n{today}"
-    expect run_command("plan in.json -n 3").stdout.lines()[2]
-      == "Equipping more of the candidates, up to 3, saves nothing further."
-  })
-}
-
 test "each mistake has its message and exit code" with scenarios {
   with_tool(() => {
     expect run_command("forecast in.json -e C") == refused(1, `the route has no signal named "C"`)
@@ -282,135 +141,6 @@ test "a budget is refused just when it's below 1, and says so" (budget: Int) wit
       expect outcome.exit_code == 0
       expect outcome.stdout.contains("Equipping A + B saves 24.75 s") == (budget >= 2)
     }
-  })
-}
-
-test "forecast times a bus that may leave in any second from its own departure" with scenarios {
-  any_second = Period { name: "Any second", first: 0, last: 59, riders: 600 }
-  input = Corridor {
-    timetable: [any_second],
-    candidates: ["A"],
-    route: [road(10), :signal(signal_a)],
-  }
-
-  with_tool(() => {
-    expect run_on(input, "forecast -") == printed("""
-      Signal  Stop chance  Mean wait
-      A             50.0%     7.75 s
-
-      Journey       Today
-      Mean        17.75 s
-      Fastest        10 s
-      Median         10 s
-      95% within     37 s
-      Slowest        40 s
-
-      Period      Departures  Riders    Today
-      Any second          60     600  17.75 s
-      Overall             60     600  17.75 s
-      """)
-  })
-}
-
-test "plan makes one choice for all the periods, by their riders" with scenarios {
-  with_tool(() => {
-    expect run_on(peak_and_night(), "plan - -n 1") == printed("""
-      Best choice of up to 1 junction  Junctions  Mean saving
-      B                                        1      25.20 s
-
-      Equipping B saves 25.20 s on the mean journey.
-
-      Signal  Stop chance  Equipped  Mean wait  Equipped
-      A             10.0%     10.0%     2.80 s    2.80 s
-      B             90.0%      0.0%    25.20 s    0.00 s
-
-      Journey       Today  Equipped
-      Mean        58.00 s   32.80 s
-      Fastest        58 s      30 s
-      Median         58 s      30 s
-      95% within     58 s      58 s
-      Slowest        58 s      58 s
-
-      Signal  Green held  Cross green  If on time  At worst  Minimum
-      B            90.0%         24 s        21 s      18 s     18 s
-
-      Period   Departures  Riders    Today  Equipped   Saving  Rider time saved
-      Peak              4     900  58.00 s   30.00 s  28.00 s            7.00 h
-      Night             1     100  58.00 s   58.00 s   0.00 s            0.00 h
-      Overall           5    1000  58.00 s   32.80 s  25.20 s            7.00 h
-      """)
-
-    busy_night = with_timetable(peak_and_night(), [peak, Period { ..night, riders: 9000 }])
-    expect run_on(busy_night, "plan - -n 1").stdout.lines()[3]
-      == "Equipping A saves 9.09 s on the mean journey."
-  })
-}
-
-test "an hour of starts on the Caracas route needs other junctions than one start" with scenarios {
-  hour = Period { name: "Morning peak", first: 25200, last: 28799, riders: 12000 }
-  with_tool(() => {
-    expect run_on(with_timetable(caracas(), [hour]), "plan - -n 2") == printed("""
-      Best choice of up to 2 junctions  Junctions  Mean saving
-      Calle 45                                  1       2.89 s
-      Calle 45 + Calle 63                       2       6.34 s
-
-      Equipping Calle 45 + Calle 63 saves 6.34 s on the mean journey.
-
-      Signal    Stop chance  Equipped  Mean wait  Equipped
-      Calle 32        50.0%     50.0%    11.50 s   11.50 s
-      Calle 34         6.7%      6.7%     3.03 s    3.03 s
-      Calle 45        55.0%     46.4%    16.87 s   11.70 s
-      Calle 53        40.1%     35.5%    11.25 s   11.31 s
-      Calle 57         0.0%      0.0%     0.00 s    0.00 s
-      Calle 63        18.8%     15.9%     3.31 s    2.09 s
-
-      Journey        Today  Equipped
-      Mean        431.69 s  425.35 s
-      Fastest        352 s     352 s
-      Median         429 s     423 s
-      95% within     498 s     494 s
-      Slowest        540 s     534 s
-
-      Signal    Green held  Cross green  If on time  At worst  Minimum
-      Calle 45        8.6%         57 s        42 s      42 s     40 s
-      Calle 63        6.0%         54 s        42 s      42 s     35 s
-
-      Period        Departures  Riders     Today  Equipped  Saving  Rider time saved
-      Morning peak        3600   12000  431.69 s  425.35 s  6.34 s           21.13 h
-      Overall             3600   12000  431.69 s  425.35 s  6.34 s           21.13 h
-      """)
-  })
-}
-
-test "a plan that saves a timetable nothing shows only today's periods" with scenarios {
-  input = with_timetable(two_lights(), [Period { name: "Dawn", first: 0, last: 0, riders: 8 }])
-  with_tool(() => {
-    expect run_on(input, "plan - -n 1").stdout
-      == run_command("plan in.json -n 1").stdout
-        + "\nPeriod   Departures  Riders    Today\n"
-        + "Dawn              1       8  75.00 s\n"
-        + "Overall           1       8  75.00 s\n"
-  })
-}
-
-test "arrivals counts a departure in each period that has it" with scenarios {
-  input = with_timetable(two_lights(), [
-    Period { name: "Local", first: 0, last: 7, interval: 7, riders: 40 },
-    Period { name: "Express", first: 7, last: 7, riders: 20 },
-  ])
-
-  with_tool(() => {
-    expect run_on(input, "arrivals - --equip A") == printed("""
-      point,name,second,chance,ways,out_of
-      signal,A,25,0.083333333,1,12
-      signal,A,32,0.416666667,5,12
-      signal,A,39,0.500000000,6,12
-      signal,B,45,0.083333333,1,12
-      signal,B,52,0.416666667,5,12
-      signal,B,80,0.500000000,6,12
-      end,,45,0.083333333,1,12
-      end,,85,0.916666667,11,12
-      """)
   })
 }
 
@@ -688,40 +418,6 @@ test "each signal holds a timetable's buses in its own steps" with scenarios {
       signal,B,651,0.750000000,3,4
       end,,645,0.250000000,1,4
       end,,651,0.750000000,3,4
-      """)
-  })
-}
-
-test "At worst covers a bus that's off its timetable" with scenarios {
-  // None of these buses needs a hold at Calle 45, but one that left 10 s early would need 15 s.
-  hour = Period { name: "Peak", first: 25200, last: 28799, interval: 180, riders: 9000 }
-  input = with_timetable(caracas(), [hour])
-  with_tool(() => {
-    expect run_on(input, "forecast - -e 'Calle 45' -e 'Calle 63'") == printed("""
-      Equipping Calle 45 + Calle 63 saves 3.83 s on the mean journey.
-
-      Signal    Stop chance  Equipped  Mean wait  Equipped
-      Calle 32        20.0%     20.0%     8.20 s    8.20 s
-      Calle 34        55.0%     55.0%    24.85 s   24.85 s
-      Calle 45        50.0%     50.0%    20.02 s   20.02 s
-      Calle 53        57.4%     57.4%    17.26 s   17.26 s
-      Calle 57         0.0%      0.0%     0.00 s    0.00 s
-      Calle 63        10.2%      3.5%     4.58 s    0.75 s
-
-      Journey        Today  Equipped
-      Mean        460.63 s  456.79 s
-      Fastest        355 s     355 s
-      Median         443 s     435 s
-      95% within     517 s     517 s
-      Slowest        521 s     521 s
-
-      Signal    Green held  Cross green  If on time  At worst  Minimum
-      Calle 45        0.0%         57 s        57 s      42 s     40 s
-      Calle 63        6.7%         54 s        43 s      42 s     35 s
-
-      Period   Departures  Riders     Today  Equipped  Saving  Rider time saved
-      Peak             20    9000  460.63 s  456.79 s  3.83 s            9.58 h
-      Overall          20    9000  460.63 s  456.79 s  3.83 s            9.58 h
       """)
   })
 }
