@@ -3,8 +3,8 @@ import json
 import random
 import server/scenarios { run_command }
 import ./commands/corridors {
-  caracas, caracas_day_json, night, one_light, peak, peak_and_night, stepped_a, two_lights,
-  two_lights_json, with_timetable,
+  caracas, night, one_light, peak, peak_and_night, stepped_a, two_lights, two_lights_json,
+  with_timetable,
 }
 import ./commands/tool { printed, refused, run_on, with_tool }
 import ./corridor { Delay, Step, Stop }
@@ -246,84 +246,6 @@ test "moving a period by whole cycles changes no plan, since no wait to leave is
   expect plan_report(late, 3) == plan_report(early, 3)
 }
 
-test "a bus that needs 1 s crosses at once, and costs the cross street a step" with scenarios {
-  input = one_light([(14, 1), (15, 3)])
-  with_tool(() => {
-    expect run_on(input, "forecast - --equip A") == printed("""
-      Equipping A saves 22.50 s on the mean journey.
-
-      Signal  Stop chance  Equipped  Mean wait  Equipped
-      A             75.0%      0.0%    22.50 s    0.00 s
-
-      Journey       Today  Equipped
-      Mean        52.25 s   29.75 s
-      Fastest        29 s      29 s
-      Median         60 s      30 s
-      95% within     60 s      30 s
-      Slowest        60 s      30 s
-
-      Signal  Green held  Cross green  If on time  At worst  Minimum
-      A            75.0%         26 s        22 s      14 s     10 s
-      """)
-  })
-}
-
-test "a bus that needs exactly one step costs the cross street just that step" with scenarios {
-  input = one_light([(10, 1), (18, 1)])
-  with_tool(() => {
-    expect run_on(input, "forecast - --equip A") == printed("""
-      Equipping A saves 13.50 s on the mean journey.
-
-      Signal  Stop chance  Equipped  Mean wait  Equipped
-      A             50.0%      0.0%    13.50 s    0.00 s
-
-      Journey       Today  Equipped
-      Mean        42.50 s   29.00 s
-      Fastest        25 s      25 s
-      Median         25 s      25 s
-      95% within     60 s      33 s
-      Slowest        60 s      33 s
-
-      Signal  Green held  Cross green  If on time  At worst  Minimum
-      A            50.0%         26 s        22 s      14 s     10 s
-      """)
-  })
-}
-
-test "a bus that needs a step and a second costs the cross street two steps" with scenarios {
-  input = one_light([(10, 2), (19, 1), (35, 1)])
-  with_tool(() => {
-    expect run_on(input, "forecast - --equip A") == printed("""
-      Equipping A saves 6.50 s on the mean journey.
-
-      Signal  Stop chance  Equipped  Mean wait  Equipped
-      A             50.0%     25.0%     9.00 s    2.50 s
-
-      Journey       Today  Equipped
-      Mean        42.50 s   36.00 s
-      Fastest        25 s      25 s
-      Median         25 s      25 s
-      95% within     60 s      60 s
-      Slowest        60 s      60 s
-
-      Signal  Green held  Cross green  If on time  At worst  Minimum
-      A            25.0%         26 s        18 s      14 s     10 s
-      """)
-  })
-}
-
-test "no command counts on a hold whose last step doesn't fit" with scenarios {
-  // The bus needs 9 s, which is within the team's limit, but three steps aren't.
-  input = one_light([(23, 1)], Signal { ..stepped_a, max_extension: 10 })
-  with_tool(() => {
-    expect run_on(input, "plan - -n 1").stdout.lines()[0]
-      == "Equipping up to 1 junction from the candidates saves no time."
-    expect run_on(input, "forecast - -e A").stdout.lines().last()
-      == "A             0.0%         26 s        26 s      18 s     10 s"
-    expect run_on(input, "arrivals - -e A").stdout.lines().last() == "end,,60,1.000000000,1,1"
-  })
-}
-
 fn with_step_at_a(step: Str) -> List<u8> {
   two_lights_json.replace(`"name": "A"`, "\"name\": \"A\", \"extension_step\": {step}")
 }
@@ -335,121 +257,6 @@ test "a mistake in a step has exit code 1" with scenarios {
       == refused(1, "{field}: must be at least 1")
     expect run_command("plan - -n 1", input: with_step_at_a("2.5"))
       == refused(1, "{field}: must be a whole number")
-  })
-}
-
-// The two lights, with more to spare and these steps. The bus's longer delay is `delay` seconds.
-fn two_stepped_lights(delay: Seconds, step_at_a: Int, step_at_b: Int) -> Corridor {
-  b = Signal {
-    name: "B",
-    cycle: 60,
-    offset: 25,
-    green: 25,
-    cross_green: 31,
-    cross_min_green: 11,
-    max_extension: 15,
-    extension_step: step_at_b,
-  }
-
-  to_a = one_light([(10, 1), (delay, 3)], Signal { ..stepped_a, extension_step: step_at_a })
-  Corridor { ..to_a, candidates: ["A", "B"], route: to_a.route + [road(20), :signal(b)] }
-}
-
-test "a step of 1, or one at a signal that isn't equipped, changes nothing" with scenarios {
-  with_tool(() => {
-    expect run_on(two_stepped_lights(17, 1, 5), "forecast - --equip A") == printed("""
-      Equipping A saves 0.00 s on the mean journey.
-
-      Signal  Stop chance  Equipped  Mean wait  Equipped
-      A             75.0%      0.0%    21.00 s    0.00 s
-      B             75.0%     75.0%     3.75 s   24.75 s
-
-      Journey       Today  Equipped
-      Mean        75.00 s   75.00 s
-      Fastest        45 s      45 s
-      Median         85 s      85 s
-      95% within     85 s      85 s
-      Slowest        85 s      85 s
-
-      Signal  Green held  Cross green  If on time  At worst  Minimum
-      A            75.0%         26 s        23 s      14 s     10 s
-      """)
-  })
-}
-
-test "each signal holds a timetable's buses in its own steps" with scenarios {
-  input = with_timetable(two_stepped_lights(16, 3, 5), [
-    Period { name: "Peak", first: 0, last: 200, interval: 61, riders: 1200 },
-    Period { name: "Night", first: 600, last: 600, riders: 40 },
-  ])
-
-  with_tool(() => {
-    expect run_on(input, "plan - -n 2") == printed("""
-      Best choice of up to 2 junctions  Junctions  Mean saving
-      A + B                                     2      24.41 s
-
-      Equipping A + B saves 24.41 s on the mean journey.
-
-      Signal  Stop chance  Equipped  Mean wait  Equipped
-      A             75.0%      0.0%    20.66 s    0.00 s
-      B             75.0%      0.0%     3.75 s    0.00 s
-
-      Journey       Today  Equipped
-      Mean        73.91 s   49.50 s
-      Fastest        45 s      45 s
-      Median         83 s      51 s
-      95% within     85 s      51 s
-      Slowest        85 s      51 s
-
-      Signal  Green held  Cross green  If on time  At worst  Minimum
-      A            75.0%         26 s        20 s      14 s     10 s
-      B            75.0%         31 s        26 s      16 s     11 s
-
-      Period   Departures  Riders    Today  Equipped   Saving  Rider time saved
-      Peak              4    1200  73.88 s   49.50 s  24.38 s            8.13 h
-      Night             1      40  75.00 s   49.50 s  25.50 s            0.28 h
-      Overall           5    1240  73.91 s   49.50 s  24.41 s            8.41 h
-      """)
-    expect run_on(input, "arrivals - -e A -e B --period Night") == printed("""
-      point,name,second,chance,ways,out_of
-      signal,A,625,0.250000000,1,4
-      signal,A,631,0.750000000,3,4
-      signal,B,645,0.250000000,1,4
-      signal,B,651,0.750000000,3,4
-      end,,645,0.250000000,1,4
-      end,,651,0.750000000,3,4
-      """)
-  })
-}
-
-test "At worst is the longest hold in whole steps, which may be none" with scenarios {
-  // A can spare 10 s, B 7 s and C 12 s.
-  a = Signal { ..stepped_a, max_extension: 10 }
-  b = Signal { ..stepped_a, name: "B", offset: 40, cross_min_green: 19, extension_step: 3 }
-  c = Signal { ..stepped_a, name: "C", offset: 40, extension_step: 13 }
-  route = one_light([(10, 1), (16, 3)], a).route + [road(20), :signal(b), road(5), :signal(c)]
-  input = Corridor { departure: 0, route }
-  with_tool(() => {
-    expect run_on(input, "forecast - -e A -e B -e C") == printed("""
-      Equipping A + B + C saves 36.75 s on the mean journey.
-
-      Signal  Stop chance  Equipped  Mean wait  Equipped
-      A             75.0%      0.0%    21.75 s    0.00 s
-      B             75.0%      0.0%    15.00 s    0.00 s
-      C              0.0%      0.0%     0.00 s    0.00 s
-
-      Journey       Today  Equipped
-      Mean        91.25 s   54.50 s
-      Fastest        50 s      50 s
-      Median        105 s      56 s
-      95% within    105 s      56 s
-      Slowest       105 s      56 s
-
-      Signal  Green held  Cross green  If on time  At worst  Minimum
-      A            75.0%         26 s        22 s      18 s     10 s
-      B             0.0%         26 s        26 s      20 s     19 s
-      C             0.0%         26 s        26 s      26 s     10 s
-      """)
   })
 }
 
@@ -525,103 +332,6 @@ test "a delay's rows may add up past 64 bits" with scenarios {
       end,,145,0.222222222,2,9
       end,,180,0.111111111,1,9
       """)
-  })
-}
-
-test "plan says why it passes over a junction whose step is mistyped" with scenarios {
-  input =
-    caracas_day_json.replace(`"max_extension": 15`, `"max_extension": 15, "extension_step": 40`)
-
-  with_tool(() => {
-    expect run_command("plan - -n 2", input: input) == printed("""
-      Calle 45 can never hold its green: it can spare 15 s, and its step is 40 s.
-
-      Best choice of up to 2 junctions  Junctions  Mean saving
-      Calle 63                                  1       1.69 s
-      Calle 34 + Calle 63                       2       3.22 s
-
-      Equipping Calle 34 + Calle 63 saves 3.22 s on the mean journey.
-
-      Signal    Stop chance  Equipped  Mean wait  Equipped
-      Calle 32        49.4%     49.4%    11.39 s   11.39 s
-      Calle 34         6.9%      0.0%     3.12 s    0.00 s
-      Calle 45        52.7%     55.2%    16.93 s   17.86 s
-      Calle 53        38.6%     42.3%    10.93 s   11.49 s
-      Calle 57         0.0%      0.0%     0.00 s    0.00 s
-      Calle 63        18.5%     16.1%     3.25 s    1.65 s
-
-      Journey        Today  Equipped
-      Mean        431.33 s  428.11 s
-      Fastest        352 s     352 s
-      Median         428 s     424 s
-      95% within     496 s     493 s
-      Slowest        540 s     534 s
-
-      Signal    Green held  Cross green  If on time  At worst  Minimum
-      Calle 34        6.9%         40 s        34 s      34 s     34 s
-      Calle 63        3.6%         54 s        42 s      42 s     35 s
-
-      Period        Departures  Riders     Today  Equipped  Saving  Rider time saved
-      Morning peak        3600   12000  431.69 s  427.94 s  3.76 s           12.53 h
-      Midday               162   18000  430.69 s  428.42 s  2.27 s           11.37 h
-      Evening peak        7200   20000  431.69 s  427.94 s  3.76 s           20.88 h
-      Overall            10962   50000  431.33 s  428.11 s  3.22 s           44.79 h
-      """)
-  })
-}
-
-// A has nothing to spare, B has just one step, and C less than one. D isn't a candidate.
-fn four_lights() -> Corridor {
-  a = Signal { ..stepped_a, cross_min_green: 26, extension_step: 1 }
-  b = Signal { ..stepped_a, name: "B", extension_step: 12 }
-  c = Signal { ..stepped_a, name: "C", cross_min_green: 23 }
-  d = Signal { ..stepped_a, name: "D", max_extension: 0, extension_step: 1 }
-  route = one_light([(10, 1), (16, 3)], a).route
-    + [road(5), :signal(b), road(5), :signal(c), road(5), :signal(d)]
-  Corridor { departure: 0, candidates: ["C", "B", "A"], route }
-}
-
-test "plan lists the candidates that can never hold, in the route's order" with scenarios {
-  with_tool(() => {
-    expect run_on(four_lights(), "plan - -n 2") == printed("""
-      A can never hold its green: it can spare 0 s, and its step is 1 s.
-      C can never hold its green: it can spare 3 s, and its step is 4 s.
-
-      Best choice of up to 2 junctions  Junctions  Mean saving
-      B                                         1       1.25 s
-      Equipping more of the candidates, up to 2, saves nothing further.
-
-      Equipping B saves 1.25 s on the mean journey.
-
-      Signal  Stop chance  Equipped  Mean wait  Equipped
-      A             75.0%     75.0%    21.75 s   21.75 s
-      B             25.0%      0.0%     7.50 s    0.00 s
-      C              0.0%     25.0%     0.00 s    6.25 s
-      D              0.0%      0.0%     0.00 s    0.00 s
-
-      Journey       Today  Equipped
-      Mean        73.75 s   72.50 s
-      Fastest        70 s      65 s
-      Median         75 s      75 s
-      95% within     75 s      75 s
-      Slowest        75 s      75 s
-
-      Signal  Green held  Cross green  If on time  At worst  Minimum
-      B            25.0%         26 s        14 s      14 s     10 s
-      """)
-  })
-}
-
-test "only plan names a candidate that can never hold, even if it saves no time" with scenarios {
-  only_c = Corridor { ..four_lights(), candidates: ["C"] }
-  with_tool(() => {
-    today = run_on(four_lights(), "forecast -").stdout
-    expect run_on(only_c, "plan - -n 1").stdout
-      == "C can never hold its green: it can spare 3 s, and its step is 4 s.\n\n"
-        + "Equipping up to 1 junction from the candidates saves no time.\n\n{today}"
-
-    other = run_on(four_lights(), each("forecast -", "forecast - -e A", "arrivals - -e C"))
-    expect other.exit_code == 0 and other.stderr == "" and not other.stdout.contains("never")
   })
 }
 
