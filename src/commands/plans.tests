@@ -1,7 +1,7 @@
 // What `plan` recommends, for one departure and for a timetable.
 import server/scenarios { run_command }
 import ../corridor { Corridor, Step }
-import ../parts { light }
+import ../parts { light, road, stop }
 import ../timetable { Period }
 import ./corridors {
   caracas, caracas_json, night, peak, peak_and_night, two_lights, with_timetable,
@@ -171,5 +171,97 @@ test "a plan that saves a timetable nothing shows only today's periods" with sce
         + "\nPeriod   Departures  Riders    Today\n"
         + "Dawn              1       8  75.00 s\n"
         + "Overall           1       8  75.00 s\n"
+  })
+}
+
+test "plan's best pair needn't include its best single junction" with scenarios {
+  lights = [light("A", 0, 30), road(20), light("B", 25, 25), road(10), light("C", 0, 30)]
+  route: List<Step> = [stop([(31, 1), (33, 3)])] + lights
+  input = Corridor { departure: 0, candidates: ["A", "B", "C"], route }
+  with_tool(() => {
+    expect run_on(input, "plan - --junctions 3") == printed("""
+      Best choice of up to 3 junctions  Junctions  Mean saving
+      C                                         1      25.00 s
+      A + B                                     2      57.50 s
+      Equipping more of the candidates, up to 3, saves nothing further.
+
+      Equipping A + B saves 57.50 s on the mean journey.
+
+      Signal  Stop chance  Equipped  Mean wait  Equipped
+      A            100.0%      0.0%    27.50 s    0.00 s
+      B            100.0%      0.0%     5.00 s    0.00 s
+      C            100.0%      0.0%    25.00 s    0.00 s
+
+      Journey        Today  Equipped
+      Mean        120.00 s   62.50 s
+      Fastest        120 s      61 s
+      Median         120 s      63 s
+      95% within     120 s      63 s
+      Slowest        120 s      63 s
+
+      Signal  Green held  Cross green  If on time  At worst  Minimum
+      A           100.0%         25 s        21 s      15 s      5 s
+      B           100.0%         30 s        26 s      20 s      5 s
+      """)
+  })
+}
+
+test "plan settles a tie by the route's order, and not the candidates'" with scenarios {
+  route: List<Step> = [light("A", 35, 30), road(10), light("B", 7, 33), road(5), light("C", 10, 10)]
+  input = Corridor { departure: 10, candidates: ["B", "A"], route }
+  with_tool(() => {
+    expect run_on(input, "plan - -n 1") == printed("""
+      Best choice of up to 1 junction  Junctions  Mean saving
+      A                                        1       2.00 s
+
+      Equipping A saves 2.00 s on the mean journey.
+
+      Signal  Stop chance  Equipped  Mean wait  Equipped
+      A            100.0%      0.0%    25.00 s    0.00 s
+      B            100.0%      0.0%    22.00 s    0.00 s
+      C              0.0%    100.0%     0.00 s   45.00 s
+
+      Journey       Today  Equipped
+      Mean        62.00 s   60.00 s
+      Fastest        62 s      60 s
+      Median         62 s      60 s
+      95% within     62 s      60 s
+      Slowest        62 s      60 s
+
+      Signal  Green held  Cross green  If on time  At worst  Minimum
+      A           100.0%         25 s        19 s      15 s      5 s
+      """)
+  })
+}
+
+test "plan recommends a saving that's too small to print" with scenarios {
+  dawn = Period { name: "Dawn", first: 0, last: 120, interval: 60, riders: 40 }
+  route: List<Step> = [stop([(10, 99999), (32, 1)]), light("A", 0, 30), road(5), light("B", 30, 20)]
+  input = Corridor { timetable: [dawn], candidates: ["A"], route }
+  with_tool(() => {
+    expect run_on(input, "plan - -n 1") == printed("""
+      Best choice of up to 1 junction  Junctions  Mean saving
+      A                                        1      <0.01 s
+
+      Equipping A saves <0.01 s on the mean journey.
+
+      Signal  Stop chance  Equipped  Mean wait  Equipped
+      A             <0.1%      0.0%    <0.01 s    0.00 s
+      B            100.0%    >99.9%    15.00 s   15.00 s
+
+      Journey       Today  Equipped
+      Mean        30.00 s   30.00 s
+      Fastest        30 s      30 s
+      Median         30 s      30 s
+      95% within     30 s      30 s
+      Slowest        90 s      37 s
+
+      Signal  Green held  Cross green  If on time  At worst  Minimum
+      A            <0.1%         25 s        22 s      15 s      5 s
+
+      Period   Departures  Riders    Today  Equipped   Saving  Rider time saved
+      Dawn              3      40  30.00 s   30.00 s  <0.01 s           <0.01 h
+      Overall           3      40  30.00 s   30.00 s  <0.01 s           <0.01 h
+      """)
   })
 }

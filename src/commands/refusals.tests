@@ -2,7 +2,7 @@
 import json
 import server/scenarios { run_command }
 import ../corridor { Corridor }
-import ../parts { road }
+import ../parts { light, road }
 import ../timetable { Period }
 import ./corridors { night, peak, peak_and_night, stepped_a, two_lights_json, with_timetable }
 import ./tool { refused, run_on, with_tool }
@@ -103,5 +103,14 @@ test "an unknown field is named, and its line is given once" with scenarios {
       == refused(1, `line 1: "route[1]": "comment" isn't allowed here`)
     expect run_command("forecast -", input: input.replace("comment", `a\n\u001bb`))
       == refused(1, `line 1: "route[1]": "a\x0a\x1bb" isn't allowed here`)
+  })
+}
+
+test "a period's misspelled every is refused, and not taken to be 1" with scenarios {
+  period = Period { name: "Peak", first: 0, last: 600, interval: 60, riders: 9 }
+  input = json.encode(Corridor { timetable: [period], route: [light("A", 0, 30)] })
+  with_tool(() => {
+    expect run_command("forecast -", input: input.replace("every", "evry"))
+      == refused(1, `line 1: "timetable[0]": "evry" isn't allowed here. Did you mean every?`)
   })
 }

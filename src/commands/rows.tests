@@ -1,7 +1,8 @@
 // Stops that list the same delay in many rows.
 import random
 import server/scenarios
-import ../corridor { Delay }
+import ../corridor { Corridor, Delay, Step }
+import ../parts { light, stop }
 import ../timetable { Period }
 import ./corridors { caracas, one_light, with_timetable }
 import ./tool { printed, run_on, with_tool }
@@ -77,6 +78,26 @@ test "a delay's rows may add up past 64 bits" with scenarios {
       end,,120,0.111111111,1,9
       end,,145,0.222222222,2,9
       end,,180,0.111111111,1,9
+      """)
+  })
+}
+
+test "one departure's ways are out of its stops' total odds, in however many rows" with scenarios {
+  route: List<Step> = [
+    stop([(10, 2), (55, 2), (99, 0), (10, 2)]),
+    light("A", 0, 30),
+    stop([(3, 5), (4, 5)]),
+  ]
+  input = Corridor { departure: 100, route }
+  with_tool(() => {
+    expect run_on(input, "arrivals - -e A") == printed("""
+      point,name,second,chance,ways,out_of
+      signal,A,110,0.666666667,4,6
+      signal,A,155,0.333333333,2,6
+      end,,123,0.333333333,20,60
+      end,,124,0.333333334,20,60
+      end,,158,0.166666666,10,60
+      end,,159,0.166666667,10,60
       """)
   })
 }

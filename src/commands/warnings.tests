@@ -1,8 +1,9 @@
 // The lines in which `plan` names the candidates that can never hold their greens.
 import server/scenarios { run_command }
-import ../corridor { Corridor }
-import ../parts { road }
+import ../corridor { Corridor, Step }
+import ../parts { light, minute_signal, road }
 import ../signal { Signal }
+import ../timetable { Period }
 import ./corridors { caracas_day_json, one_light, stepped_a }
 import ./tool { printed, run_on, with_tool }
 
@@ -100,5 +101,70 @@ test "only plan names a candidate that can never hold, even if it saves no time"
 
     other = run_on(four_lights(), each("forecast -", "forecast - -e A", "arrivals - -e C"))
     expect other.exit_code == 0 and other.stderr == "" and not other.stdout.contains("never")
+  })
+}
+
+test "a plan that saves nothing has its warning, and a period may be named Overall" with scenarios {
+  period = Period { name: "Overall", first: 32, last: 92, interval: 60, riders: 50 }
+  b = Signal { ..minute_signal("B", 25, 15), max_extension: 0 }
+  route: List<Step> = [light("A", 0, 30), road(20), :signal(b)]
+  input = Corridor { timetable: [period], candidates: ["A", "B"], route }
+  with_tool(() => {
+    expect run_on(input, "plan - -n 2") == printed("""
+      B can never hold its green: it can spare 0 s, and its step is 1 s.
+
+      Equipping up to 2 junctions from the candidates saves no time.
+
+      Signal  Stop chance  Mean wait
+      A            100.0%    28.00 s
+      B            100.0%     5.00 s
+
+      Journey       Today
+      Mean        53.00 s
+      Fastest        53 s
+      Median         53 s
+      95% within     53 s
+      Slowest        53 s
+
+      Period   Departures  Riders    Today
+      Overall           2      50  53.00 s
+      Overall           2      50  53.00 s
+      """)
+  })
+}
+
+test "a control character in a name is replaced in the warning and all through the plan"
+    with scenarios {
+  period = Period { name: "Pe\nak", first: 30, last: 33, riders: 400 }
+  b = Signal { ..minute_signal("B\ny", 0, 45), extension_step: 6 }
+  route: List<Step> = [light("A\u{1b}x", 0, 30), road(5), :signal(b)]
+  input = Corridor { timetable: [period], candidates: ["A\u{1b}x", "B\ny"], route }
+  with_tool(() => {
+    expect run_on(input, "plan - -n 1") == printed("""
+      B\u{fffd}y can never hold its green: it can spare 5 s, and its step is 6 s.
+
+      Best choice of up to 1 junction  Junctions  Mean saving
+      A\u{fffd}x                                      1      28.50 s
+
+      Equipping A\u{fffd}x saves 28.50 s on the mean journey.
+
+      Signal  Stop chance  Equipped  Mean wait  Equipped
+      A\u{fffd}x          100.0%      0.0%    28.50 s    0.00 s
+      B\u{fffd}y            0.0%      0.0%     0.00 s    0.00 s
+
+      Journey       Today  Equipped
+      Mean        33.50 s    5.00 s
+      Fastest        32 s       5 s
+      Median         33 s       5 s
+      95% within     35 s       5 s
+      Slowest        35 s       5 s
+
+      Signal  Green held  Cross green  If on time  At worst  Minimum
+      A\u{fffd}x         100.0%         25 s        21 s      15 s      5 s
+
+      Period   Departures  Riders    Today  Equipped   Saving  Rider time saved
+      Pe\u{fffd}ak             4     400  33.50 s    5.00 s  28.50 s            3.17 h
+      Overall           4     400  33.50 s    5.00 s  28.50 s            3.17 h
+      """)
   })
 }
