@@ -1,8 +1,9 @@
 // The whole journey, with some of the signals equipped.
 import ./corridor { Corridor, Step }
 import ./fraction { Fraction }
+import ./journey_times { JourneyTimes }
 import ./journeys { Measure, tally_riders, time_riders }
-import ./riders { JourneyTimes }
+import ./riders
 import ./signal { Crossing, Name, Seconds, Signal }
 import ./spread { Spread, onward }
 import ./timetable { Period }
@@ -86,10 +87,10 @@ pub fn Forecast.journey_times(self) -> JourneyTimes {
     overall = @end.since(departure)
     proof weighting.one_departure(@corridor, departure, @corridor.route, @equipped)
     proof spread.sums_agree(@end)
-    return JourneyTimes { overall, period_means: [riders.mean_time(overall)] }
+    return JourneyTimes { overall, period_means: [journey_times.mean_time(overall)] }
   }
 
-  riders.journey_times(@corridor.periods(), @corridor.route, @equipped)
+  journey_times.by_phase(@corridor.periods(), @corridor.route, @equipped)
 }
 
 // This is measured only at the end of the route, so a gain that a later light takes back is no part

@@ -5,7 +5,7 @@ import unicode
 import ./corridor { Corridor }
 import ./forecast { Forecast }
 import ./fraction { Fraction }
-import ./riders { JourneyTimes }
+import ./journey_times { JourneyTimes }
 import ./signal { Name }
 import ./timetable { Period }
 
@@ -177,12 +177,20 @@ fn period_comparison(periods: [Period], today: JourneyTimes, equipped: JourneyTi
       before.cells() + [
         after[at].mean_journey.as_seconds(),
         saving.as_seconds(),
-        riders.hours_saved(before.riders, saving).as_hours(),
+        hours_saved(before.riders, saving).as_hours(),
       ]
     )
   }
 
   format(rows)
+}
+
+// What a saving of this many seconds each comes to for all of these riders, in hours.
+fn hours_saved(riders: Integer, saving: Fraction) -> Fraction {
+  claim result.numerator.value() == saving.numerator.value() * riders.value()
+  claim result.denominator.value() == saving.denominator.value() * 3600
+
+  saving.times(Fraction(copy riders, Integer.from_int(3600)))
 }
 
 fn name_list(names: [Name]) -> Text { printf.replace_control_chars(names.join(" + ")) }
