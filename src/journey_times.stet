@@ -5,9 +5,9 @@ import ./corridor { Step }
 import ./fraction { Fraction }
 import ./journeys { Measure, Timing, tally, time_each, time_riders }
 import ./repeats { is_common_cycle }
-import ./riders { time_weighted }
+import ./riders
 import ./signal { Name, PositiveSeconds, Seconds }
-import ./spread { Pool, Spread, onward }
+import ./spread { Pool, Spread, onward, onward_time }
 import ./timetable { Period }
 
 // These are seconds from the rider's own departure, and not seconds on the clock.
@@ -50,13 +50,13 @@ pub fn by_phase(periods: [Period], route: [Step], equipped: [Name]) -> JourneyTi
   claim result.is_exact(route, equipped, periods)
 
   cycle = repeats.common_cycle(route)
-  phases = riders.weights_by_phase(periods, cycle).entry_list()
+  phases = riders.start_phase(periods, cycle).ways.entry_list()
   var overall = Pool(), means = Map<Seconds, Fraction>(), done: Size = 0
   while done < phases.size {
     invariant done <= phases.size and are_means(means, route, equipped)
     invariant every timing: Timing {
       onward(overall.ways.entry_list(), [], [], timing.from(0))
-        == time_weighted(phases[..done], route, equipped, timing)
+        == onward_time(phases[..done], route, equipped, timing)
     }
 
     batch = phases[done..].first_items(batch_size)
@@ -93,7 +93,7 @@ fn add_times(
   claim every timing: Timing {
     onward(pool.ways.entry_list(), [], [], timing.from(0))
       == onward((old pool).ways.entry_list(), [], [], timing.from(0))
-        + time_weighted(phases, route, equipped, timing)
+        + onward_time(phases, route, equipped, timing)
   }
 
   each_bus = parallel.map(phases, phase => times_of(phase.key, route, equipped))
@@ -102,7 +102,7 @@ fn add_times(
     invariant every timing: Timing {
       onward(pool.ways.entry_list(), [], [], timing.from(0))
         == onward((old pool).ways.entry_list(), [], [], timing.from(0))
-          + time_weighted(phases[..at], route, equipped, timing)
+          + onward_time(phases[..at], route, equipped, timing)
     }
 
     proof spread.sums_agree(times)

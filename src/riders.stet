@@ -1,12 +1,13 @@
-// One rider, drawn from a whole timetable: when their bus leaves.
+// When the bus leaves, for one rider who's drawn from a whole timetable.
 import big { Integer }
 import ./corridor { Step }
-import ./journeys { Measure, Timing, tally, tally_each, tally_riders, time_each, time_riders }
+import ./journeys { Measure, Timing, tally_each, tally_riders, time_each, time_riders }
 import ./repeats { is_common_cycle }
 import ./signal { Name, PositiveSeconds, Seconds }
-import ./spread { Pool, Spread, onward }
+import ./spread { Pool, Spread, onward, onward_time }
 import ./timetable { Period }
 
+// The second of the clock in which the rider's bus leaves.
 pub fn start(periods: [Period]) -> Spread {
   require periods.size > 0
 
@@ -16,112 +17,77 @@ pub fn start(periods: [Period]) -> Spread {
       == tally_riders(steps, equipped, periods, measure)
   }
 
+  start_phase(periods, none)
+}
+
+// The phase in which the rider's bus leaves, for lights that repeat after `cycle`. With no cycle,
+// each second of the clock is a phase of its own.
+pub fn start_phase(periods: [Period], cycle: PositiveSeconds?) -> Spread {
+  require periods.size > 0
+
+  // The phases keep how long the journeys take. Only the clock's own seconds keep when they end.
+  claim every steps: List<Step>, equipped: List<Name>, timing: Timing {
+    if is_common_cycle(steps, cycle) {
+      onward_time(result.ways.entry_list(), steps, equipped, timing)
+        == time_riders(steps, equipped, periods, timing)
+    }
+  }
+
+  claim every steps: List<Step>, equipped: List<Name>, measure: Measure {
+    if cycle is none {
+      onward(result.ways.entry_list(), steps, equipped, measure)
+        == tally_riders(steps, equipped, periods, measure)
+    }
+  }
+
   weights = timetable.weights(periods)
   var pool = Pool()
   for at, period in periods {
-    invariant every steps: List<Step>, equipped: List<Name>, measure: Measure {
-      onward(pool.ways.entry_list(), steps, equipped, measure) == periods[..at].sum(
-        each => each.weight_in(periods)
-          * tally_each(each.exact_departures(), steps, equipped, measure)
-      )
+    invariant every steps: List<Step>, equipped: List<Name>, timing: Timing {
+      if is_common_cycle(steps, cycle) {
+        onward_time(pool.ways.entry_list(), steps, equipped, timing) == periods[..at].sum(
+          each => each.weight_in(periods)
+            * time_each(each.exact_departures(), steps, equipped, timing)
+        )
+      }
     }
 
-    add_departures(edit pool, period.departures(), weights[at])
+    invariant every steps: List<Step>, equipped: List<Name>, measure: Measure {
+      if cycle is none {
+        onward(pool.ways.entry_list(), steps, equipped, measure) == periods[..at].sum(
+          each => each.weight_in(periods)
+            * tally_each(each.exact_departures(), steps, equipped, measure)
+        )
+      }
+    }
+
+    add_departures(edit pool, period.departures(), cycle, weights[at])
   }
 
   pool.finish()
 }
 
-fn add_departures(edit pool: Pool, departures: [Seconds], weight: Integer) {
-  claim every steps: List<Step>, equipped: List<Name>, measure: Measure {
-    onward(pool.ways.entry_list(), steps, equipped, measure)
-      == onward((old pool).ways.entry_list(), steps, equipped, measure)
-        + weight.value() * tally_each(departures, steps, equipped, measure)
-  }
-
-  for departure in departures { pool.add(Spread.certain(departure), weight) }
-}
-
-// Adds up `timing` over the journeys that begin in these seconds, each multiplied by its weight.
-pub spec fn time_weighted(
-  starts: [MapEntry<Seconds, Integer>],
-  route: [Step],
-  equipped: [Name],
-  timing: Timing,
-) -> Int {
-  starts.sum(
-    start => start.value.value() * tally(route, equipped, start.key, timing.from(start.key))
-  )
-}
-
-pub fn weights_by_phase(periods: [Period], cycle: PositiveSeconds?) -> Map<Seconds, Integer> {
-  claim every route: List<Step>, equipped: List<Name>, timing: Timing {
-    if is_common_cycle(route, cycle) {
-      time_weighted(result.entry_list(), route, equipped, timing)
-        == time_riders(route, equipped, periods, timing)
-    }
-  }
-
-  weights = timetable.weights(periods)
-  var phases = Map<Seconds, Integer>()
-  for at, period in periods {
-    invariant every route: List<Step>, equipped: List<Name>, timing: Timing {
-      if is_common_cycle(route, cycle) {
-        time_weighted(phases.entry_list(), route, equipped, timing) == periods[..at].sum(
-          each => each.weight_in(periods)
-            * time_each(each.exact_departures(), route, equipped, timing)
-        )
-      }
-    }
-
-    add_phases(edit phases, period.departures(), cycle, weights[at])
-  }
-
-  phases
-}
-
-fn add_phases(
-  edit phases: Map<Seconds, Integer>,
+fn add_departures(
+  edit pool: Pool,
   departures: [Seconds],
   cycle: PositiveSeconds?,
   weight: Integer,
 ) {
-  claim every route: List<Step>, equipped: List<Name>, timing: Timing {
-    if is_common_cycle(route, cycle) {
-      time_weighted(phases.entry_list(), route, equipped, timing)
-        == time_weighted((old phases).entry_list(), route, equipped, timing)
-          + weight.value() * time_each(departures, route, equipped, timing)
+  claim every steps: List<Step>, equipped: List<Name>, timing: Timing {
+    if is_common_cycle(steps, cycle) {
+      onward_time(pool.ways.entry_list(), steps, equipped, timing)
+        == onward_time((old pool).ways.entry_list(), steps, equipped, timing)
+          + weight.value() * time_each(departures, steps, equipped, timing)
     }
   }
 
-  for departure in departures {
-    add_weight(edit phases, repeats.phase(departure, cycle), weight)
-  }
-}
-
-fn add_weight(edit phases: Map<Seconds, Integer>, phase: Seconds, weight: Integer) {
-  claim every route: List<Step>, equipped: List<Name>, timing: Timing {
-    time_weighted(phases.entry_list(), route, equipped, timing)
-      == time_weighted((old phases).entry_list(), route, equipped, timing)
-        + weight.value() * tally(route, equipped, phase, timing.from(phase))
+  claim every steps: List<Step>, equipped: List<Name>, measure: Measure {
+    if cycle is none {
+      onward(pool.ways.entry_list(), steps, equipped, measure)
+        == onward((old pool).ways.entry_list(), steps, equipped, measure)
+          + weight.value() * tally_each(departures, steps, equipped, measure)
+    }
   }
 
-  edit total = phases.get_or_insert(phase, Integer.from_int(0))
-  total = total.add(weight)
-
-  spec before = (old phases).entry_list()
-  spec now = phases[phase]
-  prove phases.entry_list() == map_with_entry(before, phase, now)
-  prove every route: List<Step>, equipped: List<Name>, timing: Timing {
-    time_weighted(phases.entry_list(), route, equipped, timing)
-      == time_weighted(before, route, equipped, timing)
-        + weight.value() * tally(route, equipped, phase, timing.from(phase))
-  } by {
-    map_sum_with(
-      before,
-      phase,
-      now,
-      start => start.value.value() * tally(route, equipped, start.key, timing.from(start.key)),
-    )
-  }
+  for departure in departures { pool.add_second(repeats.phase(departure, cycle), weight) }
 }

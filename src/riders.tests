@@ -8,3 +8,12 @@ test "a departure in two periods counts in both" {
 
   expect listing(start(periods)) == "0:40/120 7:80/120"
 }
+
+test "departures in the same phase add up, whatever their periods" {
+  periods = [
+    Period { name: "Early", first: 50, last: 60, interval: 10, riders: 2 },
+    Period { name: "Late", first: 110, last: 110, riders: 3 },
+  ]
+
+  expect listing(start_phase(periods, 60)) == "0:2/10 50:8/10"
+}

@@ -33,6 +33,18 @@ pub spec fn onward(
   entries.sum(entry => entry.value.value() * tally(steps, equipped, entry.key, measure))
 }
 
+// The same, with each journey timed from the second that it goes on from.
+pub spec fn onward_time(
+  entries: [MapEntry<Seconds, Integer>],
+  steps: [Step],
+  equipped: [Name],
+  timing: Timing,
+) -> Int {
+  entries.sum(
+    entry => entry.value.value() * tally(steps, equipped, entry.key, timing.from(entry.key))
+  )
+}
+
 // Whether this is just what following every journey of every departure through `steps` would give.
 pub spec fn Spread.is_exact(self, steps: [Step], equipped: [Name], periods: [Period]) -> Bool {
   every measure: Measure {
@@ -138,6 +150,12 @@ fn add_ways(edit next: Map<Seconds, Integer>, second: Seconds, ways: Integer) {
         + ways.value() * tally(rest, equipped, second, measure)
   }
 
+  claim every rest: List<Step>, equipped: List<Name>, timing: Timing {
+    onward_time(next.entry_list(), rest, equipped, timing)
+      == onward_time((old next).entry_list(), rest, equipped, timing)
+        + ways.value() * tally(rest, equipped, second, timing.from(second))
+  }
+
   edit reached = next.get_or_insert(second, Integer.from_int(0))
   reached = reached.add(ways)
 
@@ -149,30 +167,44 @@ fn add_ways(edit next: Map<Seconds, Integer>, second: Seconds, ways: Integer) {
       == onward(before, rest, equipped, measure)
         + ways.value() * tally(rest, equipped, second, measure)
   } by {
-    one_second_grows(before, second, now, ways.value(), rest, equipped, measure)
+    one_second_grows(
+      before,
+      second,
+      now,
+      ways.value(),
+      start => tally(rest, equipped, start, measure),
+    )
+  }
+
+  prove every rest: List<Step>, equipped: List<Name>, timing: Timing {
+    onward_time(next.entry_list(), rest, equipped, timing)
+      == onward_time(before, rest, equipped, timing)
+        + ways.value() * tally(rest, equipped, second, timing.from(second))
+  } by {
+    one_second_grows(
+      before,
+      second,
+      now,
+      ways.value(),
+      start => tally(rest, equipped, start, timing.from(start)),
+    )
   }
 }
 
+// Adding to one second's ways adds that many of its `value` to a sum over all the seconds.
 proof fn one_second_grows(
   entries: [MapEntry<Seconds, Integer>],
   second: Seconds,
   now: Integer,
   added: Int,
-  rest: [Step],
-  equipped: [Name],
-  measure: Measure,
+  value: fn(Seconds) -> Int,
 ) {
   require now.value()
     == added + (if map_get(entries, second) is some(was) { was.value() } else { 0 })
-  claim onward(map_with_entry(entries, second, now), rest, equipped, measure)
-    == onward(entries, rest, equipped, measure) + added * tally(rest, equipped, second, measure)
+  claim map_with_entry(entries, second, now).sum(entry => entry.value.value() * value(entry.key))
+    == entries.sum(entry => entry.value.value() * value(entry.key)) + added * value(second)
 
-  map_sum_with(
-    entries,
-    second,
-    now,
-    entry => entry.value.value() * tally(rest, equipped, entry.key, measure),
-  )
+  map_sum_with(entries, second, now, entry => entry.value.value() * value(entry.key))
 }
 
 // The same chances, with the seconds counted from `start`, which none of them is before.
@@ -198,6 +230,25 @@ pub type Pool { pub readonly ways: Map<Seconds, Integer>, pub readonly out_of: I
   claim total(@ways) == @out_of.value() and all_possible(@ways)
 
 pub fn Pool.new() -> Pool { Pool { ways: Map(), out_of: Integer.from_int(0) } }
+
+pub fn Pool.add_second(edit self, second: Seconds, ways: Integer) {
+  require ways.sign() > 0
+
+  claim every steps: List<Step>, equipped: List<Name>, measure: Measure {
+    onward(@ways.entry_list(), steps, equipped, measure)
+      == onward((old @ways).entry_list(), steps, equipped, measure)
+        + ways.value() * tally(steps, equipped, second, measure)
+  }
+
+  claim every steps: List<Step>, equipped: List<Name>, timing: Timing {
+    onward_time(@ways.entry_list(), steps, equipped, timing)
+      == onward_time((old @ways).entry_list(), steps, equipped, timing)
+        + ways.value() * tally(steps, equipped, second, timing.from(second))
+  }
+
+  add_ways(edit @ways, second, ways)
+  @out_of = @out_of.add(ways)
+}
 
 // Each of the spread's ways counts `weight` times.
 pub fn Pool.add(edit self, spread: Spread, weight: Integer) {
