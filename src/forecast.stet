@@ -55,6 +55,7 @@ pub fn run(corridor: Corridor, equipped: [Name]) -> Forecast {
     }
 
     prove corridor.route[at..at] == []
+    proof spread.sums_agree(position)
     prove position.is_exact(corridor.route[..at], equipped, periods)
     prove every end in at + 1..=corridor.route.size {
       corridor.route[at..end] == [step] + corridor.route[at + 1..end]
@@ -71,6 +72,7 @@ pub fn run(corridor: Corridor, equipped: [Name]) -> Forecast {
     position = position.after(step, equipped)
   }
 
+  proof spread.sums_agree(position)
   Forecast { corridor, equipped, junctions, end: position }
 }
 
@@ -83,10 +85,10 @@ pub fn Forecast.equipped_names(self) -> List<Name> {
 pub fn Forecast.journey_times(self) -> JourneyTimes {
   claim result.is_exact(@corridor.route, @equipped, @corridor.periods())
 
+  // With one departure, `end` already has every journey, so the route needn't be followed again.
   if @corridor.departure is some(departure) {
     overall = @end.since(departure)
     proof weighting.one_departure(@corridor, departure, @corridor.route, @equipped)
-    proof spread.sums_agree(@end)
     return JourneyTimes { overall, period_means: [journey_times.mean_time(overall)] }
   }
 
@@ -126,8 +128,8 @@ fn Forecast.mean_end(self) -> Fraction {
   claim result.numerator.value() == tally_riders(@corridor.route, @equipped, periods, :end_second)
   claim result.denominator.value() == tally_riders(@corridor.route, @equipped, periods, :count)
 
-  proof spread.exact_sum(@end, @corridor.route, @equipped, periods, :end_second)
-  proof spread.exact_sum(@end, @corridor.route, @equipped, periods, :count)
+  proof spread.sums_agree(@end)
+  prove @end.sum_of(:end_second) == tally_riders(@corridor.route, @equipped, periods, :end_second)
   @end.mean(second => second)
 }
 

@@ -7,10 +7,10 @@ import ./journeys { Measure, Timing, tally, time_each, time_riders }
 import ./repeats { is_common_cycle }
 import ./riders
 import ./signal { Name, PositiveSeconds, Seconds }
-import ./spread { Pool, Spread, onward, onward_time }
+import ./spread { Pool, Spread, onward, onward_time, sum_of_lengths }
 import ./timetable { Period }
 
-// These are seconds from the rider's own departure, and not seconds on the clock.
+// These are lengths of journeys, and not seconds of the clock.
 pub data JourneyTimes { overall: Spread, period_means: List<Fraction> }
 
 // Whether these are just what timing every journey of every departure would give.
@@ -21,7 +21,7 @@ pub spec fn JourneyTimes.is_exact(
   periods: [Period],
 ) -> Bool {
   (every timing: Timing {
-    @overall.sum_of(timing.from(0)) == time_riders(route, equipped, periods, timing)
+    sum_of_lengths(@overall.ways, timing) == time_riders(route, equipped, periods, timing)
   })
     and @period_means.size == periods.size
     and every at, mean in @period_means { is_mean_of(mean, route, equipped, periods[at]) }
@@ -35,8 +35,8 @@ pub spec fn is_mean_of(mean: Fraction, route: [Step], equipped: [Name], period: 
 pub fn JourneyTimes.mean(self) -> Fraction { mean_time(@overall) }
 
 pub fn mean_time(times: Spread) -> Fraction {
-  claim result.numerator.value() == times.sum_of(Timing.duration.from(0))
-  claim result.denominator.value() == times.sum_of(Timing.count.from(0))
+  claim result.numerator.value() == sum_of_lengths(times.ways, :duration)
+  claim result.denominator.value() == sum_of_lengths(times.ways, :count)
 
   times.mean(time => time)
 }
@@ -55,8 +55,7 @@ pub fn by_phase(periods: [Period], route: [Step], equipped: [Name]) -> JourneyTi
   while done < phases.size {
     invariant done <= phases.size and are_means(means, route, equipped)
     invariant every timing: Timing {
-      onward(overall.ways.entry_list(), [], [], timing.from(0))
-        == onward_time(phases[..done], route, equipped, timing)
+      sum_of_lengths(overall.ways, timing) == onward_time(phases[..done], route, equipped, timing)
     }
 
     batch = phases[done..].first_items(batch_size)
@@ -91,21 +90,19 @@ fn add_times(
 ) {
   claim if are_means(old means, route, equipped) { are_means(means, route, equipped) }
   claim every timing: Timing {
-    onward(pool.ways.entry_list(), [], [], timing.from(0))
-      == onward((old pool).ways.entry_list(), [], [], timing.from(0))
-        + onward_time(phases, route, equipped, timing)
+    sum_of_lengths(pool.ways, timing)
+      == sum_of_lengths((old pool).ways, timing) + onward_time(phases, route, equipped, timing)
   }
 
   each_bus = parallel.map(phases, phase => times_of(phase.key, route, equipped))
   for at, times in each_bus {
     invariant if are_means(old means, route, equipped) { are_means(means, route, equipped) }
     invariant every timing: Timing {
-      onward(pool.ways.entry_list(), [], [], timing.from(0))
-        == onward((old pool).ways.entry_list(), [], [], timing.from(0))
+      sum_of_lengths(pool.ways, timing)
+        == sum_of_lengths((old pool).ways, timing)
           + onward_time(phases[..at], route, equipped, timing)
     }
 
-    proof spread.sums_agree(times)
     pool.add(times, phases[at].value)
     means[phases[at].key] = mean_time(times)
   }
@@ -139,7 +136,7 @@ fn period_mean(period: Period, cycle: PositiveSeconds?, means: Map<Seconds, Frac
 
 fn times_of(departure: Seconds, route: [Step], equipped: [Name]) -> Spread {
   claim every timing: Timing {
-    result.sum_of(timing.from(0)) == tally(route, equipped, departure, timing.from(departure))
+    sum_of_lengths(result.ways, timing) == tally(route, equipped, departure, timing.from(departure))
   }
 
   var position = Spread.certain(departure)
@@ -153,6 +150,5 @@ fn times_of(departure: Seconds, route: [Step], equipped: [Name]) -> Spread {
     position = position.after(step, equipped)
   }
 
-  proof spread.sums_agree(position)
   position.since(departure)
 }

@@ -1,4 +1,5 @@
-// The exact chance that the bus is at one point of the route in each second.
+// Exact chances over whole seconds. Most are seconds of the clock, in which the bus may reach one
+// point of the route. Those from `Spread.since` are lengths, which a journey may take.
 import big { Integer }
 import ./corridor { Delay, Step }
 import ./fraction { Fraction }
@@ -6,8 +7,8 @@ import ./journeys { Measure, Timing, tally, tally_after, tally_riders }
 import ./signal { Name, Seconds }
 import ./timetable { Period }
 
-// The chance of a second is its `ways` divided by `out_of`. These are big integers, since `out_of`
-// is the product of the total odds of all the stops so far. The seconds are in no special order.
+// The chance of a second is its `ways` divided by `out_of`. These are big integers, since each stop
+// multiplies `out_of` by its total odds. The seconds are in no special order.
 pub type Spread { pub readonly ways: Map<Seconds, Integer>, pub readonly out_of: Integer }
   // The chances total exactly one.
   claim @out_of.value() > 0 and total(@ways) == @out_of.value()
@@ -45,11 +46,38 @@ pub spec fn onward_time(
   )
 }
 
+// Adds up `measure` over these seconds, each multiplied by its ways. With no steps left, a journey
+// ends in the second where it is, and no signal's equipment matters.
+pub spec fn sum_over(entries: [MapEntry<Seconds, Integer>], measure: Measure) -> Int {
+  onward(entries, [], [], measure)
+}
+
+pub spec fn Spread.sum_of(self, measure: Measure) -> Int { sum_over(@ways.entry_list(), measure) }
+
+// `sum_of` is a plain sum over the spread's seconds, whichever signals are equipped.
+pub proof fn sums_agree(spread: Spread) {
+  claim every equipped: List<Name>, measure: Measure {
+    onward(spread.ways.entry_list(), [], equipped, measure) == spread.sum_of(measure)
+  }
+
+  claim every measure: Measure {
+    spread.sum_of(measure)
+      == spread.ways.entry_list().sum(entry => entry.value.value() * measure.of(entry.key))
+  }
+
+  claim spread.sum_of(:count) == spread.out_of.value()
+}
+
+// Adds up `timing` over seconds that are lengths of journeys. A length is the second in which its
+// journey would end, if it began at second 0.
+pub spec fn sum_of_lengths(lengths: Map<Seconds, Integer>, timing: Timing) -> Int {
+  sum_over(lengths.entry_list(), timing.from(0))
+}
+
 // Whether this is just what following every journey of every departure through `steps` would give.
 pub spec fn Spread.is_exact(self, steps: [Step], equipped: [Name], periods: [Period]) -> Bool {
   every measure: Measure {
-    onward(@ways.entry_list(), [], equipped, measure)
-      == tally_riders(steps, equipped, periods, measure)
+    @sum_of(measure) == tally_riders(steps, equipped, periods, measure)
   }
 }
 
@@ -67,8 +95,8 @@ pub proof fn exact_chance(
   claim (if spread.ways.get(second) is some(ways) { ways.value() } else { 0 })
     == tally_riders(steps, equipped, periods, :ends_at(second))
 
-  prove onward(spread.ways.entry_list(), [], equipped, :count) == total(spread.ways)
-  prove onward(spread.ways.entry_list(), [], equipped, :ends_at(second))
+  prove spread.sum_of(:count) == total(spread.ways)
+  prove spread.sum_of(:ends_at(second))
     == spread.ways.entry_list()
       .sum(entry => if entry.key == second { entry.value.value() } else { 0 })
 }
@@ -207,16 +235,18 @@ proof fn one_second_grows(
   map_sum_with(entries, second, now, entry => entry.value.value() * value(entry.key))
 }
 
-// The same chances, with the seconds counted from `start`, which none of them is before.
+// How long the journeys take that end in these seconds, if they all begin at `start`. None of the
+// seconds may be before that.
 pub fn Spread.since(self, start: Seconds) -> Spread {
-  claim every timing: Timing { result.sum_of(timing.from(0)) == @sum_of(timing.from(start)) }
+  claim every timing: Timing {
+    sum_of_lengths(result.ways, timing) == @sum_of(timing.from(start))
+  }
 
   var shifted = Map<Seconds, Integer>()
   for at in 0..@ways.size {
     invariant total(shifted) == @ways.entry_list()[..at].sum(entry => entry.value.value())
     invariant every timing: Timing {
-      onward(shifted.entry_list(), [], [], timing.from(0))
-        == onward(@ways.entry_list()[..at], [], [], timing.from(start))
+      sum_of_lengths(shifted, timing) == sum_over(@ways.entry_list()[..at], timing.from(start))
     }
 
     add_ways(edit shifted, @ways.key_at(at) - start, @ways.value_at(at))
@@ -225,7 +255,8 @@ pub fn Spread.since(self, start: Seconds) -> Spread {
   Spread { ways: shifted, out_of: @out_of }
 }
 
-// Gathers the spreads of several buses into one.
+// A Spread that's still being added up, and so may be empty. It gathers a timetable's departures,
+// or the lengths of several buses' journeys.
 pub type Pool { pub readonly ways: Map<Seconds, Integer>, pub readonly out_of: Integer }
   claim total(@ways) == @out_of.value() and all_possible(@ways)
 
@@ -284,36 +315,8 @@ pub fn Pool.finish(take self) -> Spread {
   Spread { ways: take @ways, out_of: take @out_of }
 }
 
-// Adds up `measure` over these seconds, each multiplied by its ways.
-pub spec fn Spread.sum_of(self, measure: Measure) -> Int {
-  @ways.entry_list().sum(entry => entry.value.value() * measure.of(entry.key))
-}
-
-pub proof fn sums_agree(spread: Spread) {
-  claim every equipped: List<Name>, measure: Measure {
-    onward(spread.ways.entry_list(), [], equipped, measure) == spread.sum_of(measure)
-  }
-
-  claim spread.sum_of(:count) == spread.out_of.value()
-}
-
 pub spec fn Spread.has_mean(self, measure: Measure, mean: Fraction) -> Bool {
   mean.numerator.value() == @sum_of(measure) and mean.denominator.value() == @out_of.value()
-}
-
-// A sum over exact arrivals is the sum over every journey that leads to them.
-pub proof fn exact_sum(
-  spread: Spread,
-  steps: [Step],
-  equipped: [Name],
-  periods: [Period],
-  measure: Measure,
-) {
-  require spread.is_exact(steps, equipped, periods)
-
-  claim spread.sum_of(measure) == tally_riders(steps, equipped, periods, measure)
-
-  prove onward(spread.ways.entry_list(), [], equipped, measure) == spread.sum_of(measure)
 }
 
 pub fn Spread.mean(self, measure: fn(Seconds) -> Int) -> Fraction {
@@ -341,28 +344,28 @@ pub fn Spread.seconds(self) -> List<Seconds> {
   @ways.keys().sorted()
 }
 
-// Whether the bus has arrived by this second with at least this chance.
-pub spec fn Spread.has_arrived(self, second: Int, percent: Int) -> Bool {
+// Whether this second and those before it have at least this chance between them.
+pub spec fn Spread.has_share_by(self, second: Int, percent: Int) -> Bool {
   100 * @sum_of(:ends_by(second)) >= percent * @out_of.value()
 }
 
 // Whether this is the first second that can happen for which that's so.
 pub spec fn Spread.is_percentile(self, second: Int, percent: Int) -> Bool {
   (any possible, _ in @ways { possible == second })
-    and @has_arrived(second, percent)
+    and @has_share_by(second, percent)
     and every earlier, _ in @ways {
-      if earlier < second { not @has_arrived(earlier, percent) }
+      if earlier < second { not @has_share_by(earlier, percent) }
     }
 }
 
-// The first second by which the bus has arrived with at least this chance. For 0, it's the earliest
+// The first second that, with those before it, has at least this chance. For 0, it's the earliest
 // that can happen.
 pub fn Spread.percentile(self, percent: Int) -> Seconds {
   require 0 <= percent <= 100
 
   claim @is_percentile(result, percent)
 
-  // No bus is earlier than the earliest, or later than the latest.
+  // No second is earlier than the earliest, or later than the latest.
   claim if percent == 0 {
     every second, _ in @ways { result <= second }
   }
@@ -376,7 +379,7 @@ pub fn Spread.percentile(self, percent: Int) -> Seconds {
   var so_far = Integer.from_int(0)
   for at, second in seconds {
     invariant so_far.value() == if at == 0 { 0 } else { @sum_of(:ends_by(seconds[at - 1])) }
-    invariant every earlier in 0..at { not @has_arrived(seconds[earlier], percent) }
+    invariant every earlier in 0..at { not @has_share_by(seconds[earlier], percent) }
     invariant at == 0 or percent > 0
 
     proof next_second(self, if at == 0 { -1 } else { seconds[at - 1] }, second)
@@ -388,7 +391,7 @@ pub fn Spread.percentile(self, percent: Int) -> Seconds {
   panic("the chances total one")
 }
 
-// From one possible second to the next, the ways to have arrived grow by just that second's.
+// From one possible second to the next, the ways so far grow by just that second's.
 proof fn next_second(spread: Spread, previous: Int, second: Seconds) {
   require previous < second, spread.ways.has(second)
   require every other, _ in spread.ways { other <= previous or second <= other }
@@ -397,9 +400,9 @@ proof fn next_second(spread: Spread, previous: Int, second: Seconds) {
   claim spread.sum_of(:ends_by(-1)) == 0
 }
 
-// Once the bus is certain to have arrived, no later second is possible.
+// Once the chances so far total one, no later second is possible.
 proof fn none_later(spread: Spread, second: Seconds) {
-  claim if spread.has_arrived(second, 100) {
+  claim if spread.has_share_by(second, 100) {
     every other, _ in spread.ways { other <= second }
   }
 }
