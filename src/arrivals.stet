@@ -4,7 +4,7 @@ import csv
 import printf
 import ./forecast { Forecast }
 import ./fraction { Fraction }
-import ./spread { Pool, Spread }
+import ./spread { Spread }
 
 const places = 9
 
@@ -24,18 +24,7 @@ pub fn as_csv(forecast: Forecast) -> Text {
 // A timetable's ways are made as small as they can be. Those of a single departure are left as the
 // stops' odds give them.
 fn as_listed(forecast: Forecast, arrivals: Spread) -> Spread {
-  if forecast.corridor.timetable is none { return arrivals }
-
-  var common = big.Nat.zero()
-  for _, ways in arrivals.ways { common = common.gcd(ways.magnitude) }
-
-  factor = common.to_integer()
-  var reduced = Pool()
-  for second, ways in arrivals.ways {
-    reduced.add(Spread.certain(second), fraction.divide(ways, factor))
-  }
-
-  reduced.finish()
+  if forecast.corridor.timetable is none { arrivals } else { arrivals.reduced() }
 }
 
 fn write_point(edit writer: csv.Writer, point: Str, name: Str, arrivals: Spread) {

@@ -66,6 +66,6 @@ pub fn decimal_text(units: Integer, places: Size) -> Text {
 }
 
 // Rounds to the nearest, so it's exact for a divisor that goes evenly.
-pub fn divide(dividend: Integer, divisor: Integer) -> Integer {
+fn divide(dividend: Integer, divisor: Integer) -> Integer {
   dividend.div_rounded(divisor, :half_up) else panic("a denominator isn't 0")
 }

@@ -255,6 +255,33 @@ pub fn Spread.since(self, start: Seconds) -> Spread {
   Spread { ways: shifted, out_of: @out_of }
 }
 
+// The same chances, with the smallest `out_of` that keeps all the ways whole.
+pub fn Spread.reduced(self) -> Spread {
+  var common = big.Nat.zero()
+  for _, ways in @ways { common = common.gcd(ways.magnitude) }
+
+  factor = common.to_integer()
+  var smaller = Map<Seconds, Integer>()
+  for at in 0..@ways.size {
+    invariant all_possible(smaller)
+    invariant total(smaller) * factor.value()
+      == @ways.entry_list()[..at].sum(entry => entry.value.value())
+
+    add_ways(edit smaller, @ways.key_at(at), divide_evenly(@ways.value_at(at), factor))
+  }
+
+  Spread { ways: smaller, out_of: divide_evenly(@out_of, factor) }
+}
+
+fn divide_evenly(ways: Integer, factor: Integer) -> Integer {
+  require factor.sign() > 0
+  claim result.value() * factor.value() == ways.value()
+
+  division = ways.div_rem_floor(factor) else panic("a common factor isn't 0")
+  if not division.remainder.is_zero() { panic("a common factor goes evenly") }
+  take division.quotient
+}
+
 // A Spread that's still being added up, and so may be empty. It gathers a timetable's departures,
 // or the lengths of several buses' journeys.
 pub type Pool { pub readonly ways: Map<Seconds, Integer>, pub readonly out_of: Integer }

@@ -40,6 +40,11 @@ test "odds stay exact far beyond 64 bits" {
   expect spread.ways[3] == Integer.from_int(1)
 }
 
+test "reducing a spread takes out just the factor that all its ways share" {
+  spread = Spread.certain(0).after(stop([(4, 6), (9, 12), (5, 9)]), [])
+  expect listing(spread.reduced()) == "4:2/9 5:3/9 9:4/9"
+}
+
 test "a mean, a chance and a percentile weigh each second by its ways" {
   spread = Spread.certain(0).after(stop([(30, 1), (10, 2), (20, 1)]), [])
   expect spread.mean(second => second).as_seconds() == "17.50 s"
