@@ -9,20 +9,17 @@ import ./journey_times { JourneyTimes }
 import ./signal { Name }
 import ./timetable { Period }
 
+// A forecast whose figures a table shows. A table's first column is today's, and it may have a
+// second with some signals equipped.
+data Column { forecast: read Forecast, times: JourneyTimes }
+
+fn column_of(forecast: Forecast) -> Column { Column { forecast, times: forecast.journey_times() } }
+
 // The journey as it is today.
 pub fn summary(today: Forecast) -> Text {
-  var signals: List<List<Text>> = [["Signal", "Stop chance", "Mean wait"]]
-  for junction in today.junctions {
-    signals.push([
-      junction.signal.name,
-      junction.stop_chance().as_percent(),
-      junction.mean_wait().as_seconds(),
-    ])
-  }
-
-  times = today.journey_times()
-  var tables: List<Text> = [format(signals), journey_table(["Today"], [times])]
-  if today.corridor.timetable is some(periods) { tables.push(period_summary(periods, times)) }
+  columns = [column_of(today)]
+  var tables: List<Text> = [signal_table(columns), journey_table(columns)]
+  if today.corridor.timetable is some(periods) { tables.push(period_table(periods, columns)) }
   tables.join("\n")
 }
 
@@ -30,19 +27,15 @@ pub fn summary(today: Forecast) -> Text {
 pub fn comparison(today: Forecast, equipped: Forecast) -> Text {
   names = name_list(equipped.equipped_names())
   saving = forecast.saving(today, equipped).as_seconds()
-  before = today.journey_times()
-  after = equipped.journey_times()
+  columns = [column_of(today), column_of(equipped)]
   var parts: List<Text> = [
     "Equipping {names} saves {saving} on the mean journey.\n",
-    signal_comparison(today, equipped),
-    journey_table(["Today", "Equipped"], [before, after]),
+    signal_table(columns),
+    journey_table(columns),
     extension_table(equipped),
   ]
 
-  if today.corridor.timetable is some(periods) {
-    parts.push(period_comparison(periods, before, after))
-  }
-
+  if today.corridor.timetable is some(periods) { parts.push(period_table(periods, columns)) }
   parts.join("\n")
 }
 
@@ -81,17 +74,14 @@ pub fn recommendation(today: Forecast, choices: [Forecast], budget: Int) -> Text
   "{text}\n{comparison(today, best)}"
 }
 
-fn signal_comparison(today: Forecast, equipped: Forecast) -> Text {
-  var rows: List<List<Text>> = [["Signal", "Stop chance", "Equipped", "Mean wait", "Equipped"]]
-  for at, before in today.junctions {
-    after = equipped.junctions[at]
-    rows.push([
-      before.signal.name,
-      before.stop_chance().as_percent(),
-      after.stop_chance().as_percent(),
-      before.mean_wait().as_seconds(),
-      after.mean_wait().as_seconds(),
-    ])
+fn signal_table(columns: [Column]) -> Text {
+  var rows: List<List<Text>> = [
+    row("Signal", headings("Stop chance", columns) + headings("Mean wait", columns)),
+  ]
+  for at, junction in columns[0].forecast.junctions {
+    stops = columns.map(column => column.forecast.junctions[at].stop_chance().as_percent())
+    waits = columns.map(column => column.forecast.junctions[at].mean_wait().as_seconds())
+    rows.push(row(junction.signal.name, stops + waits))
   }
 
   format(rows)
@@ -104,11 +94,11 @@ table Percentile | label: Str   | percent: Int {
   slowest        | "Slowest"    | 100
 }
 
-fn journey_table(headings: [Text], columns: [JourneyTimes]) -> Text {
-  var rows: List<List<Text>> = [row("Journey", headings)]
-  rows.push(row("Mean", columns.map(column => column.mean().as_seconds())))
+fn journey_table(columns: [Column]) -> Text {
+  var rows: List<List<Text>> = [row("Journey", headings("Today", columns))]
+  rows.push(row("Mean", columns.map(column => column.times.mean().as_seconds())))
   for percentile in Percentile.all {
-    times = columns.map(column => "{column.overall.percentile(percentile.percent)} s")
+    times = columns.map(column => "{column.times.overall.percentile(percentile.percent)} s")
     rows.push(row(percentile.label, times))
   }
 
@@ -135,54 +125,47 @@ fn extension_table(equipped: Forecast) -> Text {
   format(rows)
 }
 
-// A row of the table of periods: one of them, or all together.
-data Service { name: Text, departures: Int, riders: Integer, mean_journey: Fraction }
+// A row of the table of periods: one of them, or all together. It has a mean journey for each
+// column.
+data PeriodRow { name: Str, departures: Int, riders: Integer, means: List<Fraction> }
 
-fn services(periods: [Period], times: JourneyTimes) -> List<Service> {
-  var all = List.filled_by(periods.size, at => Service {
-    name: periods[at].name,
-    departures: periods[at].departure_count(),
-    riders: Integer.from_int(periods[at].riders),
-    mean_journey: times.period_means[at],
-  })
+fn period_table(periods: [Period], columns: [Column]) -> Text {
+  var titles: List<Text> = ["Period", "Departures", "Riders"]
+  titles += headings("Today", columns)
+  if columns.size == 2 { titles += ["Saving", "Rider time saved"] }
 
-  all.push(Service {
+  var rows: List<List<Text>> = [titles]
+  for at, period in periods {
+    own = PeriodRow {
+      name: period.name,
+      departures: period.departure_count(),
+      riders: Integer.from_int(period.riders),
+      means: columns.map(column => column.times.period_means[at]),
+    }
+
+    rows.push(own.cells())
+  }
+
+  overall = PeriodRow {
     name: "Overall",
     departures: timetable.departure_count(periods),
     riders: timetable.rider_count(periods),
-    mean_journey: times.mean(),
-  })
-
-  all
-}
-
-const period_headings: List<Text> = ["Period", "Departures", "Riders", "Today"]
-
-fn Service.cells(self) -> List<Text> {
-  [@name, "{@departures}", @riders.decimal(), @mean_journey.as_seconds()]
-}
-
-fn period_summary(periods: [Period], today: JourneyTimes) -> Text {
-  var rows: List<List<Text>> = [period_headings]
-  for service in services(periods, today) { rows.push(service.cells()) }
-  format(rows)
-}
-
-fn period_comparison(periods: [Period], today: JourneyTimes, equipped: JourneyTimes) -> Text {
-  var rows: List<List<Text>> = [period_headings + ["Equipped", "Saving", "Rider time saved"]]
-  after = services(periods, equipped)
-  for at, before in services(periods, today) {
-    saving = before.mean_journey.minus(after[at].mean_journey)
-    rows.push(
-      before.cells() + [
-        after[at].mean_journey.as_seconds(),
-        saving.as_seconds(),
-        hours_saved(before.riders, saving).as_hours(),
-      ]
-    )
+    means: columns.map(column => column.times.mean()),
   }
 
+  rows.push(overall.cells())
   format(rows)
+}
+
+fn PeriodRow.cells(self) -> List<Text> {
+  var cells: List<Text> = [@name, "{@departures}", @riders.decimal()]
+  for mean in @means { cells.push(mean.as_seconds()) }
+  if @means is [today, equipped] {
+    saving = today.minus(equipped)
+    cells += [saving.as_seconds(), hours_saved(@riders, saving).as_hours()]
+  }
+
+  cells
 }
 
 // What a saving of this many seconds each comes to for all of these riders, in hours.
@@ -194,6 +177,11 @@ fn hours_saved(riders: Integer, saving: Fraction) -> Fraction {
 }
 
 fn name_list(names: [Name]) -> Text { printf.replace_control_chars(names.join(" + ")) }
+
+// The headings of one figure's columns, of which `today` is the first.
+fn headings(today: Str, columns: [Column]) -> List<Text> {
+  List.filled_by(columns.size, at => Text(if at == 0 { today } else { "Equipped" }))
+}
 
 fn row(label: Str, cells: [Text]) -> List<Text> {
   var whole: List<Text> = [label]

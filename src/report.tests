@@ -55,7 +55,7 @@ fn period_row(name: Str, departures: Int, riders: Int, columns: [List<Journey>])
   "{start} {Fraction(saved, odds).as_seconds()} {hours.as_hours()}"
 }
 
-fn period_table(corridor: Corridor, headings: Str, columns: [List<Journey>]) -> List<Text> {
+fn period_lines(corridor: Corridor, headings: Str, columns: [List<Journey>]) -> List<Text> {
   periods = corridor.timetable else return []
   var rows: List<Text> = ["", "Period Departures Riders {headings}"]
   for period in periods {
@@ -89,7 +89,7 @@ fn expect_summary(corridor: Corridor) {
   expected += signal_rows(corridor.signal_names(), columns)
   expected += ["", "Journey Today"]
   expected += journey_rows(columns)
-  expected += period_table(corridor, "Today", columns)
+  expected += period_lines(corridor, "Today", columns)
   expect plain_lines(summary(forecast.run(corridor, []))) == expected
 }
 
@@ -108,7 +108,7 @@ fn expect_comparison(corridor: Corridor, blocks: Blocks) {
   expected += journey_rows(columns)
   expected += ["", "Signal Green held Cross green If on time At worst Minimum"]
   expected += extension_rows(corridor, blocks, columns[1])
-  expected += period_table(corridor, "Today Equipped Saving Rider time saved", columns)
+  expected += period_lines(corridor, "Today Equipped Saving Rider time saved", columns)
 
   report = comparison(forecast.run(corridor, []), forecast.run(corridor, corridor.candidates))
   expect plain_lines(report) == expected
