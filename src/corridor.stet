@@ -202,6 +202,14 @@ pub fn Corridor.signal_names(self) -> List<Name> {
   @route.filter_map(step => if step is :signal(signal) { signal.name } else { none })
 }
 
+// The candidates that can spare less than one step, in the order of the route.
+pub fn Corridor.candidates_that_never_hold(self) -> List<Signal> {
+  @route.filter_map(step => {
+    :signal(signal) = step else return none
+    if signal.longest_extension() == 0 and @candidates.has(signal.name) { signal } else { none }
+  })
+}
+
 // After this, adding up the seconds of a journey can't overflow.
 fn Corridor.check_length(self) {
   var latest: Int =

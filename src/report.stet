@@ -41,16 +41,13 @@ pub fn comparison(today: Forecast, equipped: Forecast) -> Text {
 
 // A line for each candidate that no bus could ever use, and then a blank one, if there are any.
 pub fn warnings(corridor: Corridor) -> Text {
-  var lines = List<List<Text>>()
-  for step in corridor.route {
-    :signal(signal) = step else continue
-    if signal.longest_extension() > 0 or not corridor.candidates.has(signal.name) { continue }
+  var lines = ""
+  for signal in corridor.candidates_that_never_hold() {
     reason = "it can spare {signal.spare()} s, and its step is {signal.extension_step} s"
-    lines.push(["{signal.name} can never hold its green: {reason}."])
+    lines.add("{as_in_tables(signal.name)} can never hold its green: {reason}.\n")
   }
 
-  // As a table of one column, they show each name just as the other tables do.
-  if lines.is_empty() { "" } else { "{format(lines)}\n" }
+  if lines.is_empty() { "" } else { "{lines}\n" }
 }
 
 // `choices` has the best forecast for each number of junctions that's worth equipping, fewest
@@ -177,6 +174,15 @@ fn hours_saved(riders: Integer, saving: Fraction) -> Fraction {
 }
 
 fn name_list(names: [Name]) -> Text { printf.replace_control_chars(names.join(" + ")) }
+
+// A table replaces a name's control characters too, but it leaves out these invisible marks.
+const direction_marks: List<Text> = ["\u{200e}", "\u{200f}", "\u{61c}"]
+
+fn as_in_tables(name: Name) -> Text {
+  var unmarked = Text(name)
+  for mark in direction_marks { unmarked = unmarked.replace(mark, "") }
+  printf.replace_control_chars(unmarked)
+}
 
 // The headings of one figure's columns, of which `today` is the first.
 fn headings(today: Str, columns: [Column]) -> List<Text> {

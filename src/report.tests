@@ -161,6 +161,18 @@ test "a warning shows a signal's name as the tables do" {
     == "{shown} can never hold its green: it can spare 10 s, and its step is 11 s.\n\n"
 }
 
+test "a warning and a table show every character of a name in the same way" {
+  for first in 0..=0x10ffff by 0x100 {
+    var name = "<"
+    for code in first..first + 0x100 {
+      if Char.of(u32(code)) is some(character) { name.push_char(character) }
+    }
+
+    name.push('>')
+    expect "{as_in_tables(name)}\n" == format([[name]])
+  }
+}
+
 test "riders are counted beyond 64 bits, and their hours come from the exact saving" {
   // Only the last of each period's three buses is saved a wait, of 30 s.
   peak = Period { name: "Peak", first: 28, last: 30, riders: Int.max_value() }
