@@ -1,6 +1,6 @@
 import ./corridor { Corridor }
 import ./forecast
-import ./model { Blocks, FewBlocks, Services, Small }
+import ./model { Blocks, DrawnPeriods, FewBlocks, Small }
 import ./parts { light, stop }
 import ./timetable { Period }
 
@@ -9,10 +9,10 @@ test "the printed chances total exactly one at every point" (departure: Small, b
 }
 
 test "a timetable's printed chances total exactly one at every point" (
-  services: Services,
+  drawn: DrawnPeriods,
   blocks: FewBlocks,
 ) {
-  expect_totals(model.timetabled(services, blocks))
+  expect_totals(model.timetabled(drawn, blocks))
 }
 
 // The cells of each point's rows, by its name.
@@ -40,10 +40,10 @@ fn expect_totals(corridor: Corridor) {
 }
 
 test "a timetable's chances are the model's, with the smallest out_of" (
-  services: Services,
+  drawn: DrawnPeriods,
   blocks: FewBlocks,
 ) {
-  corridor = model.timetabled(services, blocks)
+  corridor = model.timetabled(drawn, blocks)
   all = model.journeys(corridor, corridor.candidates)
   for at, rows in rows_by_point(corridor).values() {
     var common = 0

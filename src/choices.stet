@@ -58,7 +58,7 @@ pub proof fn picked_is_as_good(corridor: Corridor, budget: Int, choice: [Name]) 
     tally(corridor.route, ordered, second, :end_second)
       == tally(corridor.route, choice, second, :end_second)
   } by {
-    same_journeys(corridor.route, ordered, choice, second, :end_second)
+    same_equipment_same_journeys(corridor.route, ordered, choice, second, :end_second)
   }
 
   weighting.no_more_for_riders(corridor.route, ordered, choice, corridor.periods(), :end_second)
@@ -66,7 +66,7 @@ pub proof fn picked_is_as_good(corridor: Corridor, budget: Int, choice: [Name]) 
 }
 
 // A choice matters only by which of the signals it equips, and not by their order in its list.
-pub proof fn same_journeys(
+pub proof fn same_equipment_same_journeys(
   steps: [Step],
   one: [Name],
   other: [Name],
@@ -80,17 +80,23 @@ pub proof fn same_journeys(
   if steps.size == 0 { return }
   rest = steps[1..]
   match steps[0] {
-    :travel(travel) => same_journeys(rest, one, other, second + travel.seconds, measure)
+    :travel(travel) =>
+      same_equipment_same_journeys(rest, one, other, second + travel.seconds, measure)
     :stop(stop) => {
       prove every delay in stop.delays {
         tally(rest, one, second + delay.seconds, measure)
           == tally(rest, other, second + delay.seconds, measure)
       } by {
-        same_journeys(rest, one, other, second + delay.seconds, measure)
+        same_equipment_same_journeys(rest, one, other, second + delay.seconds, measure)
       }
     }
-    :signal(light) =>
-      same_journeys(rest, one, other, light.leaving(second, one.has(light.name)), measure)
+    :signal(light) => same_equipment_same_journeys(
+      rest,
+      one,
+      other,
+      light.leaving(second, one.has(light.name)),
+      measure,
+    )
   }
 }
 

@@ -97,7 +97,7 @@ pub type Problem =
   | malformed(Text)
   | repeated_signal(Text)
   | unknown_signal(Text)
-  | repeated_choice(Text)
+  | listed_twice(Text)  // among the candidates, or the names given to --equip or --period
   | repeated_period(Text)
   | unknown_period(Text)
   | no_timetable(period: Text)
@@ -111,7 +111,7 @@ pub fn Problem.message(self) -> Text {
     :malformed(message) => message
     :repeated_signal(name) => "two signals are named \"{name}\""
     :unknown_signal(name) => "the route has no signal named \"{name}\""
-    :repeated_choice(name) => "\"{name}\" is listed twice"
+    :listed_twice(name) => "\"{name}\" is listed twice"
     :repeated_period(name) => "two periods are named \"{name}\""
     :unknown_period(name) => "the timetable has no period named \"{name}\""
     :no_timetable(name) => "the corridor has no timetable, so it has no period named \"{name}\""
@@ -165,7 +165,7 @@ pub fn Corridor.check_choice(self, names: [Name]) {
     if not signals.has(name) { fail Problem.unknown_signal(name) }
   }
 
-  if first_repeat(names) is some(name) { fail Problem.repeated_choice(name) }
+  if first_repeat(names) is some(name) { fail Problem.listed_twice(name) }
 }
 
 // The corridor as if its file had only the periods with these names. With no names, it has them
@@ -191,7 +191,7 @@ pub fn Corridor.only_periods(self, names: [Text]) -> Corridor {
     if not known.has(name) { fail Problem.unknown_period(name) }
   }
 
-  if first_repeat(names) is some(name) { fail Problem.repeated_choice(name) }
+  if first_repeat(names) is some(name) { fail Problem.listed_twice(name) }
   wanted = Set.of(names)
   Corridor { ..self, timetable: periods.filter(period => wanted.has(period.name)) }
 }

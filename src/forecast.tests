@@ -1,4 +1,4 @@
-import ./model { Blocks, FewBlocks, Services, Small }
+import ./model { Blocks, DrawnPeriods, FewBlocks, Small }
 import ./parts { light, road }
 
 test "a forecast agrees with following every journey" (departure: Small, blocks: Blocks) {
@@ -6,10 +6,10 @@ test "a forecast agrees with following every journey" (departure: Small, blocks:
 }
 
 test "a timetable's forecast agrees with following every journey" (
-  services: Services,
+  drawn: DrawnPeriods,
   blocks: FewBlocks,
 ) {
-  expect_model(model.timetabled(services, blocks))
+  expect_model(model.timetabled(drawn, blocks))
 }
 
 fn expect_model(corridor: Corridor) {

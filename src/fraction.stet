@@ -27,7 +27,7 @@ pub fn Fraction.times(self, other: Fraction) -> Fraction {
 
 pub fn Fraction.in_lowest_terms(self) -> Fraction {
   common = @numerator.magnitude.gcd(@denominator.magnitude).to_integer()
-  Fraction(divide(@numerator, common), divide(@denominator, common))
+  Fraction(divide_rounded(@numerator, common), divide_rounded(@denominator, common))
 }
 
 // The nearest whole number of units, where `per_one` units make 1.
@@ -35,7 +35,7 @@ pub fn Fraction.in_units(self, per_one: Int) -> Integer {
   claim 2 * (result.value() * @denominator.value() - @numerator.value() * per_one).abs()
     <= @denominator.value()
 
-  divide(@numerator.mul_int(per_one), @denominator)
+  divide_rounded(@numerator.mul_int(per_one), @denominator)
 }
 
 // A chance that's neither impossible nor certain never prints as if it were.
@@ -65,7 +65,7 @@ pub fn decimal_text(units: Integer, places: Size) -> Text {
   "{digits[..point]}.{digits[point..]}"
 }
 
-// Rounds to the nearest, so it's exact for a divisor that goes evenly.
-fn divide(dividend: Integer, divisor: Integer) -> Integer {
+// Rounds to the nearest whole number.
+fn divide_rounded(dividend: Integer, divisor: Integer) -> Integer {
   dividend.div_rounded(divisor, :half_up) else panic("a denominator isn't 0")
 }

@@ -2,7 +2,7 @@
 // in commands/.
 import json
 import ./corridor { Delay, Stop }
-import ./model { Block, Blocks, FewBlocks, Services, Small }
+import ./model { Block, Blocks, DrawnPeriods, FewBlocks, Small }
 import ./parts { light }
 import ./signal { Seconds }
 import ./timetable { Period }
@@ -45,10 +45,10 @@ test "a plan is the same at the very end of the clock" (departure: Small, blocks
 }
 
 test "moving a period by whole cycles changes no plan, since no wait to leave is journey time" (
-  services: Services,
+  drawn: DrawnPeriods,
   blocks: FewBlocks,
 ) {
-  early = with_all_candidates(model.timetabled(services, blocks))
+  early = with_all_candidates(model.timetabled(drawn, blocks))
 
   var common_cycle = 1
   for signal in model.signals(early) { common_cycle *= signal.cycle }
@@ -119,10 +119,10 @@ data Row { seconds: Small, odds: Small, is_huge: Bool }
 
 test "reading a stop's rows changes no answer, and leaves as few as their odds fit in" (
   rows: List<Row>,
-  services: Services,
+  drawn: DrawnPeriods,
   block: Block,
 ) {
-  var written = each(model.corridor_of(0, [block]), model.timetabled(services, [block]))
+  var written = each(model.corridor_of(0, [block]), model.timetabled(drawn, [block]))
   written.candidates = written.signal_names()
   :stop(stop) = written.route[0] else panic("a block begins with its stop")
   delays = stop.delays + rows.map(row => {

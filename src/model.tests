@@ -62,22 +62,22 @@ pub fn signals(corridor: Corridor) -> List<Signal> {
   corridor.route.filter_map(step => if step is :signal(signal) { signal } else { none })
 }
 
-// A period of a timetable. Those of one list often overlap, and come in any order.
-pub data Service { first: Small, length: Small, interval: Small, riders: Small }
+// A period of a drawn timetable. Those of one list often overlap, and come in any order.
+pub data DrawnPeriod { first: Small, length: Small, interval: Small, riders: Small }
 
-pub type Services = List<Service> where 1 <= it.size <= 3
+pub type DrawnPeriods = List<DrawnPeriod> where 1 <= it.size <= 3
 pub type FewBlocks = List<Block> where it.size <= 4
 
 // The periods are named T0, T1 and so on.
-pub fn timetabled(services: Services, blocks: [Block]) -> Corridor {
-  periods = List.filled_by(services.size, index => {
-    service = services[index]
+pub fn timetabled(drawn: DrawnPeriods, blocks: [Block]) -> Corridor {
+  periods = List.filled_by(drawn.size, index => {
+    period = drawn[index]
     Period {
       name: "T{index}",
-      first: 3 * service.first,
-      last: 3 * service.first + service.length,
-      interval: service.interval % 3 + 1,
-      riders: service.riders + 1,
+      first: 3 * period.first,
+      last: 3 * period.first + period.length,
+      interval: period.interval % 3 + 1,
+      riders: period.riders + 1,
     }
   })
 

@@ -1,5 +1,5 @@
 import ./corridor { Step }
-import ./model { Block, Blocks, FewBlocks, Journey, Services, Small }
+import ./model { Block, Blocks, DrawnPeriods, FewBlocks, Journey, Small }
 import ./parts { light, minute_signal, stop }
 import ./signal { Seconds, Signal }
 
@@ -76,8 +76,8 @@ test "each figure in a comparison is the model's" (departure: Small, blocks: Blo
   expect_comparison(model.corridor_of(departure, blocks), blocks)
 }
 
-test "each figure for a timetable is the model's" (services: Services, blocks: FewBlocks) {
-  corridor = model.timetabled(services, blocks)
+test "each figure for a timetable is the model's" (drawn: DrawnPeriods, blocks: FewBlocks) {
+  corridor = model.timetabled(drawn, blocks)
   expect_summary(corridor)
   expect_comparison(corridor, blocks)
 }

@@ -74,7 +74,7 @@ pub spec fn are_alike(one: [Step], other: [Step]) -> Bool {
 }
 
 // How the delays are split into rows changes nothing about the journeys.
-pub proof fn same_journeys(
+pub proof fn same_odds_same_journeys(
   one: [Step],
   other: [Step],
   equipped: [Name],
@@ -89,13 +89,14 @@ pub proof fn same_journeys(
   if one.size == 0 { return }
   rest = other[1..]
   match one[0] {
-    :travel(travel) => same_journeys(one[1..], rest, equipped, second + travel.seconds, measure)
+    :travel(travel) =>
+      same_odds_same_journeys(one[1..], rest, equipped, second + travel.seconds, measure)
     :stop(stop) => {
       prove every delay in stop.delays {
         tally(one[1..], equipped, second + delay.seconds, measure)
           == tally(rest, equipped, second + delay.seconds, measure)
       } by {
-        same_journeys(one[1..], rest, equipped, second + delay.seconds, measure)
+        same_odds_same_journeys(one[1..], rest, equipped, second + delay.seconds, measure)
       }
 
       :stop(alike) = other[0] else return
@@ -103,7 +104,7 @@ pub proof fn same_journeys(
     }
     :signal(light) => {
       leaving = light.leaving(second, equipped.has(light.name))
-      same_journeys(one[1..], rest, equipped, leaving, measure)
+      same_odds_same_journeys(one[1..], rest, equipped, leaving, measure)
     }
   }
 }

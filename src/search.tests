@@ -1,5 +1,5 @@
 import random
-import ./model { Blocks, FewBlocks, Services, Small }
+import ./model { Blocks, DrawnPeriods, FewBlocks, Small }
 import ./parts { light, road }
 
 // Every subset, with those that have an earlier name ahead of those that don't.
@@ -52,11 +52,11 @@ test "the search agrees with trying every subset, whatever the order of the rout
 }
 
 test "the search agrees with trying every subset for a timetable" (
-  services: Services,
+  drawn: DrawnPeriods,
   blocks: FewBlocks,
   budget: Small,
 ) {
-  var corridor = model.timetabled(services, blocks)
+  var corridor = model.timetabled(drawn, blocks)
   corridor.candidates = corridor.signal_names()
   expect best_choices(corridor, budget) == plain_best_choices(corridor, budget)
 }

@@ -68,7 +68,9 @@ pub fn weights(periods: [Period]) -> List<Integer> {
   claim every at, weight in result { weight.value() == periods[at].weight_in(periods) }
 
   parts = parts_per_rider(periods)
-  periods.map(period => divide(parts, period.departure_count()).quotient.mul_int(period.riders))
+  periods.map(
+    period => divide_floored(parts, period.departure_count()).quotient.mul_int(period.riders)
+  )
 }
 
 // A multiple of each period's number of departures. It doesn't grow when a number repeats, so it
@@ -79,13 +81,13 @@ fn parts_per_rider(periods: [Period]) -> Integer {
   var parts = Integer.from_int(1)
   for period in periods {
     count = period.departure_count()
-    if not divide(parts, count).remainder.is_zero() { parts = parts.mul_int(count) }
+    if not divide_floored(parts, count).remainder.is_zero() { parts = parts.mul_int(count) }
   }
 
   parts
 }
 
-fn divide(parts: Integer, count: Size) -> big.Division {
+fn divide_floored(parts: Integer, count: Size) -> big.Division {
   claim if parts.value() > 0 and count > 0 {
     result.quotient.value() == parts.value() / count
       and result.remainder.value() == parts.value() % count

@@ -93,7 +93,7 @@ proof fn tail_decides(steps: [Step], candidates: [Name], at: Int, tails: [Tail],
   prove every second, end in branch.ends {
     end.value() == tally(rest, branch.equipped, second, :end_second)
   } by {
-    choices.same_journeys(rest, branch.equipped, tail.equipped, second, :end_second)
+    choices.same_equipment_same_journeys(rest, branch.equipped, tail.equipped, second, :end_second)
   }
 }
 
@@ -131,7 +131,7 @@ proof fn pair_is_exact(corridor: Corridor, cut: Int, head: Head, tail: Tail) {
   prove every second, end in tail.ends {
     end.value() == tally(rest, whole, second, :end_second)
   } by {
-    choices.same_journeys(rest, tail.equipped, whole, second, :end_second)
+    choices.same_equipment_same_journeys(rest, tail.equipped, whole, second, :end_second)
   }
 
   prove paired_total(head, tail)
