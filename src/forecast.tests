@@ -1,3 +1,4 @@
+import ./fraction { in_lowest_terms }
 import ./model { Blocks, DrawnPeriods, FewBlocks, Small }
 import ./parts { light, road }
 
@@ -17,8 +18,8 @@ fn expect_model(corridor: Corridor) {
   all = model.journeys(corridor, corridor.candidates)
 
   times = forecast.journey_times()
-  expect times.mean().in_lowest_terms()
-    == model.mean(all, journey => journey.time()).in_lowest_terms()
+  expect in_lowest_terms(times.mean())
+    == in_lowest_terms(model.mean(all, journey => journey.time()))
   expect times.overall.percentile(0) == all.map(journey => journey.time()).min()
   expect times.overall.percentile(100) == all.map(journey => journey.time()).max()
   expect forecast.junctions.size == corridor.signal_names().size
@@ -33,7 +34,7 @@ fn expect_model(corridor: Corridor) {
         model.chance(all, journey => journey.visits[at].cross_green < junction.signal.cross_green),
       ),
     ] {
-      expect found.in_lowest_terms() == expected.in_lowest_terms()
+      expect in_lowest_terms(found) == in_lowest_terms(expected)
     }
 
     expect junction.on_time_cross_green()
@@ -41,8 +42,8 @@ fn expect_model(corridor: Corridor) {
     expect junction.arrivals.seconds()
       == Set.of(all.map(journey => journey.visits[at].arrival)).keys().sorted()
     for second, ways in junction.arrivals.ways {
-      expect Fraction(ways, junction.arrivals.out_of).in_lowest_terms()
-        == model.chance(all, journey => journey.visits[at].arrival == second).in_lowest_terms()
+      expect in_lowest_terms(Fraction(ways, junction.arrivals.out_of))
+        == in_lowest_terms(model.chance(all, journey => journey.visits[at].arrival == second))
     }
   }
 }

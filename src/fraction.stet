@@ -25,11 +25,6 @@ pub fn Fraction.times(self, other: Fraction) -> Fraction {
   }
 }
 
-pub fn Fraction.in_lowest_terms(self) -> Fraction {
-  common = @numerator.magnitude.gcd(@denominator.magnitude).to_integer()
-  Fraction(divide_rounded(@numerator, common), divide_rounded(@denominator, common))
-}
-
 // The nearest whole number of units, where `per_one` units make 1.
 pub fn Fraction.in_units(self, per_one: Int) -> Integer {
   claim 2 * (result.value() * @denominator.value() - @numerator.value() * per_one).abs()
