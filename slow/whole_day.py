@@ -3,18 +3,14 @@
 
     PROGRAM=tmp/main slow/whole_day.py
 """
-import json
-import os
-import subprocess
 import sys
-import time
 from pathlib import Path
 
 sys.path.append(str(Path(__file__).parent.parent / "test"))
-from long_corridor import make_corridor
+from corridors import long_route
+from program import run
 
-CORRIDOR = make_corridor(signals=40, candidates=20, delays=60)
-del CORRIDOR["departure"]
+CORRIDOR = long_route(signals=40, candidates=20, delays=60)
 
 
 def figures(label, periods, *arguments):
@@ -23,11 +19,9 @@ def figures(label, periods, *arguments):
         {"name": f"From {first}", "first": first, "last": last, "riders": 9000}
         for first, last in periods
     ]
-    corridor = json.dumps({**CORRIDOR, "timetable": timetable})
-    command, start = [os.environ["PROGRAM"], *arguments, "-"], time.monotonic()
-    report = subprocess.check_output(command, input=corridor, text=True, timeout=60)
-    print(f"{arguments[0]}, {label}: {time.monotonic() - start:.0f} s")
-    return report.split("\nPeriod ")[0]
+    result = run({**CORRIDOR, "timetable": timetable}, *arguments, timeout=60)
+    print(f"{arguments[0]}, {label}: {result.seconds:.0f} s")
+    return result.output.split("\nPeriod ")[0]
 
 
 quarters = [(first, first + 899) for first in range(0, 86400, 900)]

@@ -1,12 +1,11 @@
 #!/usr/bin/env python3
 """Checks that delays cost about the same time, and get the same answer, in any number of rows."""
-import json
 from collections import Counter
-from pathlib import Path
 
-from timing import timed
+from corridors import caracas_day
+from program import run
 
-EXAMPLE = json.loads((Path(__file__).parent.parent / "examples/caracas-day.json").read_text())
+EXAMPLE = caracas_day()
 
 
 def with_delays(rows):
@@ -22,9 +21,10 @@ def check_rows(rows):
         totals[seconds] += odds
 
     for arguments in (["arrivals"], ["forecast"], ["plan", "-n", "2"]):
-        expected, short = timed(with_delays(totals.items()), *arguments)
-        output, long = timed(with_delays(rows), *arguments)
-        assert output == expected
+        added_up = run(with_delays(totals.items()), *arguments)
+        logged = run(with_delays(rows), *arguments)
+        assert logged.output == added_up.output
+        short, long = added_up.processor_seconds, logged.processor_seconds
         assert long < 3 * short, f"{arguments[0]}: {long:.1f} s, not {short:.1f} s"
 
 

@@ -2,47 +2,11 @@
 """Runs the built program, $PROGRAM, on corridors whose odds are far too fine for 64 bits."""
 import csv
 import itertools
-import json
-import os
-import random
-import subprocess
 from collections import Counter
 from fractions import Fraction
 
-
-def make_corridor(signals, candidates, delays):
-    rng = random.Random(1)
-    route = []
-    for index in range(signals):
-        if index % 2 == 0:
-            odds = [{"seconds": 10 + k, "odds": rng.randint(1, 5000)} for k in range(delays)]
-            route.append({"type": "stop", "name": f"P{index}", "delays": odds})
-        route.append({"type": "travel", "seconds": rng.randint(20, 60)})
-        cycle, green = rng.choice([90, 100, 120]), rng.randint(35, 55)
-        route.append({
-            "type": "signal", "name": f"S{index}", "cycle": cycle, "offset": rng.randrange(cycle),
-            "green": green, "cross_green": cycle - green - 8, "cross_min_green": 25,
-            "max_extension": 12,
-        })
-    names = [f"S{index * signals // candidates}" for index in range(candidates)]
-    return {"departure": 25200, "candidates": names, "route": route}
-
-
-def with_steps(corridor):
-    """Most of these steps don't divide the limit of 12 s, and one is beyond it."""
-    steps = itertools.cycle([5, 7, 4, 13, 8])
-    route = [
-        {**step, "extension_step": next(steps)} if step["type"] == "signal" else step
-        for step in corridor["route"]
-    ]
-    return {**corridor, "route": route}
-
-
-def run(corridor, *arguments):
-    command = [os.environ["PROGRAM"], *arguments, "-"]
-    return subprocess.run(
-        command, input=json.dumps(corridor), stdout=subprocess.PIPE, text=True, check=True
-    ).stdout
+from corridors import long_route, with_steps
+from program import run
 
 
 def longest_hold(signal):
@@ -73,7 +37,7 @@ def mean_end(corridor, equipped):
 
 def recommendation(corridor, budget):
     """The junctions that plan recommends, and the saving that it claims."""
-    lines = run(corridor, "plan", "--junctions", str(budget)).splitlines()
+    lines = run(corridor, "plan", "--junctions", str(budget)).output.splitlines()
     line = next(line for line in lines if line.endswith("on the mean journey."))
     names, rest = line.removeprefix("Equipping ").split(" saves ")
     return names.split(" + "), Fraction(rest.split()[0])
@@ -92,7 +56,7 @@ def check_long_corridor(corridor):
 
     exact, rounded, listed_end = Counter(), Counter(), 0
     options = [word for name in equipped for word in ("--equip", name)]
-    for row in csv.DictReader(run(corridor, "arrivals", *options).splitlines()):
+    for row in csv.DictReader(run(corridor, "arrivals", *options).output.splitlines()):
         chance = Fraction(int(row["ways"]), int(row["out_of"]))
         exact[row["name"]] += chance
         rounded[row["name"]] += Fraction(row["chance"])
@@ -102,10 +66,12 @@ def check_long_corridor(corridor):
     assert listed_end == end
 
 
-if __name__ == "__main__":
-    short = make_corridor(signals=14, candidates=9, delays=20)
-    long = make_corridor(signals=40, candidates=20, delays=60)
-    check_search(short)
-    check_search(with_steps(short))
-    check_long_corridor(long)
-    check_long_corridor(with_steps(long))
+# Most of these steps don't divide the limit of 12 s, and one is beyond it.
+STEPS = [5, 7, 4, 13, 8]
+
+short = {"departure": 25200, **long_route(signals=14, candidates=9, delays=20)}
+long = {"departure": 25200, **long_route(signals=40, candidates=20, delays=60)}
+check_search(short)
+check_search(with_steps(short, STEPS))
+check_long_corridor(long)
+check_long_corridor(with_steps(long, STEPS))

@@ -1,8 +1,12 @@
 #!/usr/bin/env python3
-"""Runs the built program, $PROGRAM, on a day that begins and ends partway through a repeat."""
-import json
-import os
-import subprocess
+"""Checks a plan for a day that begins and ends partway through a repeat of the lights.
+
+The corridor and the expected plan are a case that the owner supplied, with the ticket that asked
+for a whole day in under a minute. The route's figures mean nothing in themselves. Its lights repeat
+every 180 s, and neither period covers a whole number of those. The program printed this plan even
+when it followed each departure by itself, so the plan doesn't rest on the timing by phase.
+"""
+from program import run
 
 # The odds of delays from 10 to 39 s, for a stop before every other signal.
 ODDS = [
@@ -93,6 +97,5 @@ timetable = [
     {"name": "Day", "first": 100, "last": 86000, "riders": 90000},
     {"name": "Night", "first": 80003, "last": 86399, "every": 7, "riders": 4000},
 ]
-corridor = json.dumps({"timetable": timetable, "candidates": ["S4", "S23"], "route": route})
-command = [os.environ["PROGRAM"], "plan", "-", "-n", "1"]
-assert subprocess.check_output(command, input=corridor, text=True, timeout=60) == PLAN
+corridor = {"timetable": timetable, "candidates": ["S4", "S23"], "route": route}
+assert run(corridor, "plan", "-n", "1", timeout=60).output == PLAN

@@ -2,25 +2,16 @@
 """Runs the built program, $PROGRAM, on the longest timetables, along the Caracas route."""
 import csv
 import itertools
-import json
 import math
-import os
-import subprocess
 from collections import Counter, defaultdict
 from fractions import Fraction
 from functools import cache
-from pathlib import Path
 
-EXAMPLE = json.loads((Path(__file__).parent.parent / "examples/caracas-day.json").read_text())
+from corridors import caracas_day
+from program import run
+
+EXAMPLE = caracas_day()
 COMMON_CYCLE = math.lcm(*(step.get("cycle", 1) for step in EXAMPLE["route"]))
-
-
-def run(timetable, *arguments):
-    corridor = json.dumps({**EXAMPLE, "timetable": timetable})
-    command = [os.environ["PROGRAM"], *arguments, "-"]
-    return subprocess.run(
-        command, input=corridor, stdout=subprocess.PIPE, text=True, check=True, timeout=60
-    ).stdout.splitlines()
 
 
 def longest_hold(signal):
@@ -99,7 +90,8 @@ def period_row(name, periods, equipped):
 
 
 def check_plan(timetable):
-    lines = [" ".join(line.split()) for line in run(timetable, "plan", "--junctions", "2")]
+    plan = run({**EXAMPLE, "timetable": timetable}, "plan", "--junctions", "2", timeout=60).output
+    lines = [" ".join(line.split()) for line in plan.splitlines()]
     riders = riders_by_phase(timetable)
     choices = [c for size in range(3) for c in itertools.combinations(EXAMPLE["candidates"], size)]
     best = min(choices, key=lambda choice: rider_seconds(riders, choice))
@@ -115,7 +107,8 @@ def check_plan(timetable):
 
 def check_arrivals(timetable):
     ways, out_of = defaultdict(list), {}
-    for row in csv.DictReader(run(timetable, "arrivals")):
+    arrivals = run({**EXAMPLE, "timetable": timetable}, "arrivals", timeout=60).output
+    for row in csv.DictReader(arrivals.splitlines()):
         ways[row["name"]].append(int(row["ways"]))
         out_of[row["name"]] = int(row["out_of"])
     assert len(ways) == 7

@@ -3,15 +3,14 @@
 import math
 import random
 
-from long_corridor import make_corridor
-from timing import timed
+from corridors import long_route
+from program import run
 
 REPEATS = 40
 
 
 def draw_route(rng):
-    corridor = make_corridor(signals=24, candidates=3, delays=60)
-    del corridor["departure"]
+    corridor = long_route(signals=24, candidates=3, delays=60)
     cycles = rng.sample([60, 72, 80, 90, 120], 2)
     for step in corridor["route"]:
         if step["type"] == "signal":
@@ -40,6 +39,6 @@ for count in (1, 3, 24, 200):
     once = [{"name": "Once", "first": 0, "last": repeat - 1, "riders": 1}]
     timetable = draw_timetable(rng, count, REPEATS * repeat)
     for arguments in (["forecast"], ["plan", "-n", "1"]):
-        _, short = timed({**corridor, "timetable": once}, *arguments)
-        _, long = timed({**corridor, "timetable": timetable}, *arguments)
+        short = run({**corridor, "timetable": once}, *arguments).processor_seconds
+        long = run({**corridor, "timetable": timetable}, *arguments).processor_seconds
         assert long < 4 * short, f"{arguments[0]}, {count} periods: {long:.1f} s, not {short:.1f} s"
