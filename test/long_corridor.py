@@ -1,38 +1,12 @@
 #!/usr/bin/env python3
 """Runs the built program, $PROGRAM, on corridors whose odds are far too fine for 64 bits."""
 import csv
-import itertools
 from collections import Counter
 from fractions import Fraction
 
 from corridors import long_route, with_steps
+from model import choices, mean_end
 from program import run
-
-
-def longest_hold(signal):
-    room = min(signal["max_extension"], signal["cross_green"] - signal["cross_min_green"])
-    return max(range(0, room + 1, signal.get("extension_step", 1)))
-
-
-def mean_end(corridor, equipped):
-    """The mean second at which the route ends, worked out without the program."""
-    ways = Counter({corridor["departure"]: 1})
-    for step in corridor["route"]:
-        following = Counter()
-        for second, count in ways.items():
-            if step["type"] == "travel":
-                following[second + step["seconds"]] += count
-            elif step["type"] == "stop":
-                for delay in step["delays"]:
-                    following[second + delay["seconds"]] += count * delay["odds"]
-            else:
-                green = step["green"]
-                if step["name"] in equipped:
-                    green += longest_hold(step)
-                phase = (second - step["offset"]) % step["cycle"]
-                following[second if phase < green else second - phase + step["cycle"]] += count
-        ways = following
-    return Fraction(sum(second * count for second, count in ways.items()), sum(ways.values()))
 
 
 def recommendation(corridor, budget):
@@ -44,8 +18,7 @@ def recommendation(corridor, budget):
 
 
 def check_search(corridor):
-    choices = [c for size in range(4) for c in itertools.combinations(corridor["candidates"], size)]
-    best = min(choices, key=lambda choice: mean_end(corridor, choice))
+    best = min(choices(corridor["candidates"], 3), key=lambda choice: mean_end(corridor, choice))
     assert recommendation(corridor, 3)[0] == list(best)
 
 

@@ -1,9 +1,9 @@
 #!/usr/bin/env python3
 """Checks that a timetable of any shape costs little more than one repeat of the route's lights."""
-import math
 import random
 
 from corridors import long_route
+from model import common_cycle
 from program import run
 
 REPEATS = 40
@@ -35,7 +35,7 @@ def draw_timetable(rng, count, length):
 rng = random.Random(1)
 for count in (1, 3, 24, 200):
     corridor = draw_route(rng)
-    repeat = math.lcm(*(step.get("cycle", 1) for step in corridor["route"]))
+    repeat = common_cycle(corridor["route"])
     once = [{"name": "Once", "first": 0, "last": repeat - 1, "riders": 1}]
     timetable = draw_timetable(rng, count, REPEATS * repeat)
     for arguments in (["forecast"], ["plan", "-n", "1"]):
