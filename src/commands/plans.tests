@@ -4,7 +4,7 @@ import ../corridor { Corridor, Step }
 import ../parts { light, road, stop }
 import ../timetable { Period }
 import ./corridors {
-  caracas, caracas_json, night, peak, peak_and_night, two_lights, with_timetable,
+  caracas, caracas_day_json, caracas_json, night, peak, peak_and_night, two_lights, with_timetable,
 }
 import ./tool { printed, run_on, with_tool }
 
@@ -124,6 +124,16 @@ test "plan makes one choice for all the periods, by their riders" with scenarios
     busy_night = with_timetable(peak_and_night(), [peak, Period { ..night, riders: 9000 }])
     expect run_on(busy_night, "plan - -n 1").stdout.lines()[3]
       == "Equipping A saves 9.09 s on the mean journey."
+  })
+}
+
+const readme: Str = embed "../../README.md"
+
+test "the README shows the whole of its example's plan" with scenarios {
+  with_tool(() => {
+    plan = run_command("plan - --junctions 2", input: caracas_day_json).stdout
+    shown = plan.lines().map(line => if line.is_empty() { "" } else { "    {line}" })
+    expect readme.contains("prints this:\n\n{shown.join("\n")}\n\n")
   })
 }
 
