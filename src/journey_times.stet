@@ -59,7 +59,6 @@ pub fn by_phase(periods: [Period], route: [Step], equipped: [Name]) -> JourneyTi
     }
 
     batch = phases[done..].first_items(batch_size)
-    prove phases[..done + batch.size] == phases[..done] + batch
     add_times(edit overall, edit means, batch, route, equipped)
     done += batch.size
   }

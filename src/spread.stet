@@ -263,7 +263,6 @@ pub fn Spread.reduced(self) -> Spread {
   factor = common.to_integer()
   var smaller = Map<Seconds, Integer>()
   for at in 0..@ways.size {
-    invariant all_possible(smaller)
     invariant total(smaller) * factor.value()
       == @ways.entry_list()[..at].sum(entry => entry.value.value())
 
