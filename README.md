@@ -258,7 +258,7 @@ stop, examples/caracas-day.json takes about a second to plan.
 A change has to pass `stet prove --thorough` and `stet test --thorough --scripts`. NOTES.md has the
 rules that it has to keep.
 
-Each module in src/ begins by saying what it's for, and its tests are beside it. The tests in
+Each module in src/ begins by saying what it's for, and most have tests beside them. The tests in
 src/commands/ run whole commands, and the scripts in test/ run the built program on large corridors.
 The slow models in src/model.tests and test/model.py, and the spec functions that the claims use,
 repeat the program's logic on purpose. Keep them apart from it, so that one slip can't change both.
